@@ -1,0 +1,91 @@
+// The two ways to exaggerate a face: by its own differences from an average, or with a stock nose.
+import ./face { Face, Feature, Measure }
+
+// How much of each difference from the average to add, in percent.
+pub type Amount = Int where -200 <= it <= 200
+pub type Push = Int where 0 <= it <= 200
+
+pub const opposite: Amount = -200
+pub const average: Amount = -100
+pub const portrait: Amount = 0
+pub const bold: Amount = 120
+
+pub fn stretch(value: Measure, center: Measure, amount: Amount) -> Int {
+  // It's the exact answer, to within a tenth of a millimeter.
+  claim -100 < 100 * (result - value) - amount * (value - center) < 100
+
+  value + (value - center) * amount / 100
+}
+
+// Always start from the subject's own face, and not from the last drawing of it.
+pub fn exaggerate(
+  face: Face,
+  center: Face,
+  amount: Amount,
+  chosen: [Feature] = Feature.all,
+) -> Face {
+  claim every feature in chosen {
+    result.of(feature) == feature.limit(stretch(face.of(feature), center.of(feature), amount))
+  }
+
+  claim every feature: Feature {
+    chosen.has(feature) or result.of(feature) == face.of(feature)
+  }
+
+  var drawn = face
+  for feature in chosen {
+    drawn.set(feature, stretch(face.of(feature), center.of(feature), amount))
+  }
+
+  drawn
+}
+
+pub proof fn no_exaggeration_changes_nothing(face: Face, center: Face, chosen: [Feature]) {
+  claim every feature: Feature {
+    exaggerate(face, center, 0, chosen).of(feature) == face.of(feature)
+  }
+}
+
+pub proof fn passes_through_the_average(face: Face, center: Face, feature: Feature) {
+  claim exaggerate(face, center, -100).of(feature) == center.of(feature)
+  claim exaggerate(face, center, -200).of(feature)
+    == feature.limit(2 * center.of(feature) - face.of(feature))
+}
+
+// A caricature never shrinks what's large in its subject, enlarges what's small, or makes something
+// of a feature that's exactly average.
+pub proof fn never_misleads(
+  face: Face,
+  center: Face,
+  push: Push,
+  chosen: [Feature],
+  feature: Feature,
+) {
+  spec drawn = exaggerate(face, center, push, chosen).of(feature)
+  claim if face.of(feature) >= center.of(feature) { drawn >= face.of(feature) }
+  claim if face.of(feature) <= center.of(feature) { drawn <= face.of(feature) }
+}
+
+const stock_nose_length: Measure = 720
+const stock_nose_width: Measure = 660
+
+// At the full push, everyone has the same nose.
+pub fn with_stock_nose(face: Face, push: Push) -> Face {
+  claim every feature: Feature {
+    feature is :nose_length | :nose_width or result.of(feature) == face.of(feature)
+  }
+
+  claim if push == 0 {
+    every feature: Feature { result.of(feature) == face.of(feature) }
+  }
+
+  claim if push == 200 { result.of(:nose_length) == stock_nose_length }
+  claim if push == 200 { result.of(:nose_width) == stock_nose_width }
+
+  var drawn = face
+  drawn.set(:nose_length, toward(face.of(:nose_length), stock_nose_length, push))
+  drawn.set(:nose_width, toward(face.of(:nose_width), stock_nose_width, push))
+  drawn
+}
+
+fn toward(from: Measure, to: Measure, push: Push) -> Int { from + (to - from) * push / 200 }
