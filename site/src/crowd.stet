@@ -1,0 +1,92 @@
+// A crowd's average face, and how unusual a face is within it.
+import ./face { Face, Feature }
+
+pub const crowd_size = 24
+
+pub type Crowd = List<Face> where 1 <= it.size <= crowd_size
+
+fn total(crowd: Crowd, feature: Feature) -> Int {
+  claim crowd.size * feature.least <= result <= crowd.size * feature.most
+
+  crowd.sum(face => Int(face.of(feature)))
+}
+
+// The mean, to the nearest tenth of a millimeter.
+fn mean(crowd: Crowd, feature: Feature) -> Int {
+  claim feature.least <= result <= feature.most
+  claim 2 * (crowd.size * result - crowd.sum(face => Int(face.of(feature)))).abs() <= crowd.size
+
+  (2 * total(crowd, feature) + crowd.size).floor_div(2 * crowd.size)
+}
+
+pub fn average_of(crowd: Crowd) -> Face {
+  claim every feature: Feature { result.of(feature) == mean(crowd, feature) }
+
+  var average = Face.usual()
+  for feature in Feature.all { average.set(feature, mean(crowd, feature)) }
+  average
+}
+
+// A face's distance from the exact mean, times the size of the crowd so that it stays whole.
+fn offset(face: Face, crowd: Crowd, feature: Feature) -> Int {
+  claim result == crowd.size * face.of(feature) - crowd.sum(other => Int(other.of(feature)))
+
+  crowd.size * face.of(feature) - total(crowd, feature)
+}
+
+fn squared(number: Int) -> Int { number * number }
+
+fn squared_offsets(crowd: Crowd, feature: Feature) -> Int {
+  claim result >= 0
+
+  crowd.sum(face => squared(offset(face, crowd, feature)))
+}
+
+// The standard deviation: how far the crowd's members typically are from its average.
+pub fn spread(crowd: Crowd, feature: Feature) -> F64 {
+  (F64(squared_offsets(crowd, feature)) / F64(crowd.size)).sqrt() / F64(crowd.size)
+}
+
+const million = 1_000_000
+
+// The square of how many standard deviations a feature is from the mean, in millionths. Where the
+// whole crowd is alike, the page's subject is too, being one of them, and so scores nothing.
+pub fn unusualness(face: Face, crowd: Crowd, feature: Feature) -> Int {
+  spec own = crowd.size * squared(offset(face, crowd, feature)) * million
+  spec everyones = squared_offsets(crowd, feature)
+  claim if everyones > 0 {
+    result * everyones <= own < (result + 1) * everyones
+  } else {
+    result == 0
+  }
+
+  variation = squared_offsets(crowd, feature)
+  if variation == 0 { return 0 }
+  crowd.size * squared(offset(face, crowd, feature)) * million / variation
+}
+
+// Features that are equally unusual stay in their order from hair to chin.
+pub fn rank(face: Face, crowd: Crowd) -> List<Feature> {
+  claim is_permutation(result, Feature.all)
+  claim every later in 0..result.size {
+    every earlier in 0..later {
+      unusualness(face, crowd, result[earlier]) >= unusualness(face, crowd, result[later])
+    }
+  }
+
+  Feature.all.sorted_by(feature => -unusualness(face, crowd, feature))
+}
+
+// Standard deviations above the mean, or below it if negative.
+pub fn deviations(face: Face, crowd: Crowd, feature: Feature) -> F64 {
+  distance = (F64(unusualness(face, crowd, feature)) / F64(million)).sqrt()
+  if offset(face, crowd, feature) < 0 { -distance } else { distance }
+}
+
+// The percentage of all that's unusual about a face that lies in the chosen features.
+pub fn share(face: Face, crowd: Crowd, chosen: [Feature]) -> Int {
+  whole = Feature.all.sum(feature => unusualness(face, crowd, feature))
+  if whole == 0 { return 0 }
+  part = chosen.sum(feature => unusualness(face, crowd, feature))
+  (200 * part + whole) / (2 * whole)
+}
