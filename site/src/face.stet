@@ -54,3 +54,5 @@ pub fn Face.set(edit self, feature: Feature, wanted: Int) {
 
   @measures[Int(feature)] = feature.limit(wanted)
 }
+
+pub data Person { key name: Text, face: Face }
