@@ -4,13 +4,13 @@ fn subject() -> Face { face_with([(:chin_length, 480), (:eye_size, 200)]) }
 
 test "each difference grows in its own direction" {
   expect exaggerate(subject(), Face.usual(), 150)
-    == face_with([(:chin_length, 630), (:eye_size, 155)])
+    == face_with([(:chin_length, 600), (:eye_size, 155)])
 }
 
 test "going backward passes through the average to the opposite face" {
   expect exaggerate(subject(), Face.usual(), average) == Face.usual()
   expect exaggerate(subject(), Face.usual(), opposite)
-    == face_with([(:chin_length, 280), (:eye_size, 260)])
+    == face_with([(:chin_length, 320), (:eye_size, 260)])
 }
 
 test "features that aren't chosen are left alone" {

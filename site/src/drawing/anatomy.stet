@@ -1,0 +1,171 @@
+// Where the parts of a face go, in millimeters from the point between its eyes, with y downward.
+// Each part is placed from the one before it, so that a long nose pushes the mouth down ahead of
+// it.
+import ../face { Face, Feature }
+import ./pen { Point, at, mirrored }
+
+// An x is on the right of the picture, and the left side mirrors it.
+pub data Anatomy {
+  eye_x: F64,
+  eye_radius: F64,
+  eye_height: F64,
+  brow_y: F64,
+  brow_slant: F64,
+  brow_weight: F64,
+  hairline_y: F64,
+  hair_top_y: F64,
+  hair_end_y: F64,
+  cheek_x: F64,
+  ear_size: F64,
+  nose_x: F64,
+  nose_y: F64,
+  mouth_x: F64,
+  mouth_y: F64,
+  smile: F64,
+  jaw_x: F64,
+  chin_y: F64,
+}
+
+pub const temple_y = -22.0
+
+fn millimeters(face: Face, feature: Feature) -> F64 { F64(face.of(feature)) / 10.0 }
+
+pub fn Anatomy.new(face: Face) -> Anatomy {
+  eye_radius = millimeters(face, :eye_size) / 2.0
+  eye_x = millimeters(face, :eye_gap) / 2.0 + eye_radius
+  eye_height = eye_radius * 0.78
+  brow_slant = millimeters(face, :brow_slant)
+  brow_y = -eye_height - millimeters(face, :brow_height)
+  hairline_y = brow_y - millimeters(face, :forehead)
+  nose_y = millimeters(face, :nose_length)
+  mouth_x = millimeters(face, :mouth_width) / 2.0
+  mouth_y = nose_y + 16.0
+
+  Anatomy {
+    eye_x,
+    eye_radius,
+    eye_height,
+    brow_y,
+    brow_slant,
+    hairline_y,
+    nose_y,
+    mouth_x,
+    mouth_y,
+    brow_weight: millimeters(face, :brow_weight),
+    hair_top_y: hairline_y - 7.0 - millimeters(face, :hair_height),
+    hair_end_y: temple_y + millimeters(face, :hair_length),
+    ear_size: millimeters(face, :ear_size),
+    nose_x: millimeters(face, :nose_width) / 2.0,
+    smile: millimeters(face, :smile),
+    chin_y: mouth_y + millimeters(face, :chin_length),
+    // The outline gives way to eyes or a mouth that wouldn't fit inside it.
+    cheek_x: max(millimeters(face, :face_width) / 2.0, eye_x + eye_radius + 8.0),
+    jaw_x: max(millimeters(face, :jaw_width) / 2.0, mouth_x + 5.0),
+  }
+}
+
+pub fn Anatomy.jaw_y(self) -> F64 { @mouth_y + (@chin_y - @mouth_y) * 0.25 }
+
+// A line that's the same on both sides, from its right half, which ends in the middle.
+fn symmetric(half: [Point]) -> List<Point> {
+  half.list() + mirrored(half[..half.size - 1]).reversed()
+}
+
+// From the right temple, round the chin, to the left temple.
+pub fn Anatomy.outline(self) -> List<Point> {
+  jowl = max(0.0, @jaw_x - @cheek_x * 0.85)
+  symmetric([
+    at(@cheek_x * 0.95, -8.0),
+    at(@cheek_x * 0.85 + @jaw_x * 0.15 + 2.0 + jowl * 0.4, @jaw_y() * 0.38),
+    at(@jaw_x, @jaw_y()),
+    at(@jaw_x * 0.36 + 7.0 + jowl * 0.7, @chin_y - (@chin_y - @mouth_y) * 0.17),
+    at(0.0, @chin_y),
+  ])
+}
+
+pub fn Anatomy.parting(self) -> Point { at(-@cheek_x * 0.38, @hairline_y - 3.0) }
+
+// The hairline runs from the left temple up to the parting, and then sweeps down to the right one.
+pub fn Anatomy.short_fringe(self) -> List<Point> {
+  [
+    at(-@cheek_x * 0.95, -8.0),
+    at(-@cheek_x * 0.82, @hairline_y * 0.4 + @brow_y * 0.6 - 6.0),
+    @parting(),
+  ]
+}
+
+pub fn Anatomy.long_fringe(self) -> List<Point> {
+  [
+    @parting(),
+    at(@cheek_x * 0.2, @hairline_y + 2.0),
+    at(@cheek_x * 0.76, @hairline_y * 0.5 + @brow_y * 0.5 - 3.0),
+    at(@cheek_x * 0.95, -8.0),
+  ]
+}
+
+pub fn Anatomy.hair_x(self) -> F64 { @cheek_x + 5.0 + (@hair_end_y - temple_y) * 0.09 }
+
+// The outside of the hair, from its end on the right to its end on the left.
+pub fn Anatomy.hair(self) -> List<Point> {
+  dome_y = @hair_top_y * 0.5
+  puff = (@hairline_y - @hair_top_y) * 0.3 - 5.0
+  symmetric([
+    at(@cheek_x * 0.6, @hair_end_y + 14.0),
+    at(@hair_x() - 3.0, @hair_end_y + 4.0),
+    at(@hair_x(), (@hair_end_y + dome_y) / 2.0),
+    at(@cheek_x + 2.0 + puff, dome_y),
+    at(@cheek_x * 0.62 + puff, @hair_top_y * 0.87),
+    at(0.0, @hair_top_y),
+  ])
+}
+
+// Long hair comes with a longer neck, so that it ends above the shoulders.
+pub fn Anatomy.collar_y(self) -> F64 { max(@chin_y, @hair_end_y + 4.0) }
+
+// This and the other paired parts are the ones on the right of the picture.
+pub fn Anatomy.ear(self) -> List<Point> {
+  (x, size) = (@cheek_x * 0.9, @ear_size)
+  [
+    at(x, 10.0 - size * 0.3),
+    at(x + 4.0 + size * 0.26, 10.0 - size * 0.5),
+    at(x + 4.0 + size * 0.44, 10.0 - size * 0.2),
+    at(x + 4.0 + size * 0.28, 10.0 + size * 0.3),
+    at(x - 4.0, 10.0 + size * 0.5),
+  ]
+}
+
+// A positive slant lifts the inner end, which looks worried, and a negative one looks stern.
+pub fn Anatomy.brow(self) -> List<Point> {
+  reach = @eye_radius * 0.6 + 8.0
+  [
+    at(max(@eye_x - reach, 2.0), @brow_y + 1.5 - @brow_slant),
+    at(@eye_x - reach * 0.4, @brow_y - 1.5 - @brow_slant * 0.3),
+    at(@eye_x + reach * 0.5, @brow_y - 1.5 + @brow_slant * 0.35),
+    at(@eye_x + reach * 1.1, @brow_y + 3.0 + @brow_slant * 0.7),
+  ]
+}
+
+// The nose is always round, with no hook or bump to borrow from anyone's stereotype.
+pub fn Anatomy.nose(self) -> List<Point> {
+  bulb = min(@nose_x, @nose_y * 0.55)
+  [
+    at(3.0, -2.0),
+    at(4.0 + @nose_x * 0.3, @nose_y - bulb * 1.5),
+    at(@nose_x * 0.95, @nose_y - bulb * 0.72),
+    at(@nose_x * 0.7, @nose_y - bulb * 0.12),
+    at(0.0, @nose_y),
+    at(-@nose_x * 0.75, @nose_y - bulb * 0.15),
+    at(-@nose_x, @nose_y - bulb * 0.6),
+    at(-@nose_x * 0.65, @nose_y - bulb * 1.05),
+  ]
+}
+
+// A frown is lifted, to keep its corners off the jaw.
+pub fn Anatomy.mouth(self) -> List<Point> {
+  y = @mouth_y + min(0.0, @smile * 0.4)
+  symmetric([
+    at(@mouth_x, y - @smile * 0.9),
+    at(@mouth_x * 0.55, y + @smile * 0.08),
+    at(0.0, y + @smile * 0.4),
+  ])
+}

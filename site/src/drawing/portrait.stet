@@ -1,0 +1,18 @@
+import ../face { Face }
+import ./sketch
+
+// A face in ink. Its children are drawn over it, to the same scale.
+pub view Portrait(face: Face, label: Str? = none, children: view() = view() {}) {
+  live layers = sketch.layers(face)
+
+  <svg
+    class="portrait"
+    viewBox={sketch.view_box(face)}
+    role="img"
+    aria-label={label}
+    aria-hidden={label is none}
+  >
+    for i, layer in @layers key i { <path d={layer.path} fill={layer.paint.color}/> }
+    children()
+  </svg>
+}

@@ -1,0 +1,156 @@
+// Inks a face, as a few paths that are painted from back to front.
+import ./anatomy { Anatomy }
+import ../face { Face }
+import ./pen { Point, at, brush, line, mirrored, oval, shape }
+
+pub table Paint | color: Literal {
+  paper         | "#fffdf7"
+  wash          | "#d9d2c3"
+  ink           | "#211d1a"
+}
+
+pub data Layer { paint: Paint, path: Text }
+
+pub fn layers(face: Face) -> List<Layer> {
+  parts = Anatomy(face)
+  hair(parts) + shoulders(parts) + ears(parts) + head(parts) + eyes(parts) + nose(parts)
+}
+
+// Each part hides what's behind it, and then gets its lines.
+fn covered(fill: Text, strokes: [Text], paint: Paint = :paper) -> List<Layer> {
+  [Layer { paint, path: fill }, Layer { paint: :ink, path: strokes.join("") }]
+}
+
+fn brush_pair(points: [Point], width: F64) -> Text {
+  brush(points, width) + brush(mirrored(points), width)
+}
+
+fn hair(parts: Anatomy) -> List<Layer> {
+  edge = parts.hair()
+  var strokes = [brush(edge, 3.6)].list()
+  for depth in [0.32, 0.64] {
+    strokes.push(brush(strand(parts.long_fringe(), edge[3..7].reversed(), depth), 1.4))
+    strokes.push(brush(strand(parts.short_fringe(), edge[6..9].reversed(), depth), 1.2))
+    strokes.push(brush_pair(strand(mirrored(edge[..3]), edge[..3], 0.8 + depth * 0.22), 1.1))
+  }
+
+  covered(shape([edge]), strokes, paint: :wash)
+}
+
+// A strand follows the hairline on one side and the top of the hair on the other.
+fn strand(inner: [Point], outer: [Point], depth: F64) -> List<Point> {
+  List.filled_by(inner.size, i => {
+    at(
+      inner[i].x + (outer[i].x - inner[i].x) * depth,
+      inner[i].y + (outer[i].y - inner[i].y) * depth,
+    )
+  })
+}
+
+const bust_height = 33.0
+
+fn shoulders(parts: Anatomy) -> List<Layer> {
+  (x, y) = (11.0 + parts.jaw_x * 0.26, parts.collar_y())
+  shoulder = [at(x, y - 3.0), at(x + 28.0, y + 7.0), at(x + 46.0, y + 24.0)].list()
+  hem = [at(x + 46.0, y + 24.0), at(0.0, y + bust_height), at(-x - 46.0, y + 24.0)].list()
+  neck = [at(x, parts.mouth_y), at(x, y - 12.0), at(x + 1.0, y)].list()
+  collar = [at(x + 1.0, y - 3.0), at(x * 0.6, y + 8.0), at(0.0, y + 13.0)]
+  shirt_front = [
+    [at(x + 2.0, y - 2.0), at(x + 1.0, y + 11.0), at(x * 0.62, y + 24.0)].list(),
+    [at(0.0, y + 14.0)],
+  ]
+  jacket = Layer { paint: :ink, path: shape([shoulder, hem, mirrored(shoulder).reversed()]) }
+  front =
+    shape([neck] + shirt_front + [mirrored(shirt_front[0]).reversed(), mirrored(neck).reversed()])
+  [jacket] + covered(front, [brush_pair(neck, 2.6), brush_pair(collar, 1.9)])
+}
+
+fn ears(parts: Anatomy) -> List<Layer> {
+  rim = parts.ear()
+  fold = strand(List.filled(3, at(rim[0].x + 2.0, 11.0)), rim[1..4], 0.58)
+  covered(shape([rim]) + shape([mirrored(rim)]), [brush_pair(rim, 2.8), brush_pair(fold, 1.6)])
+}
+
+fn head(parts: Anatomy) -> List<Layer> {
+  covered(shape([parts.outline(), parts.short_fringe(), parts.long_fringe()]), [
+    brush(parts.outline(), 3.8),
+    brush(parts.short_fringe(), 2.6),
+    brush(parts.long_fringe(), 3.0),
+    mouth(parts),
+  ])
+}
+
+fn mouth(parts: Anatomy) -> Text {
+  lips = parts.mouth()
+  (corner, middle) = (lips[0], lips[2])
+  lean = parts.smile.clamp(-6.0, 6.0) * 0.45
+  crease = [
+    at(corner.x - lean, corner.y - 4.0),
+    at(corner.x + 1.5, corner.y - lean * 0.3),
+    at(corner.x + lean, corner.y + 4.0),
+  ]
+  under_y = middle.y + min(7.5, (parts.chin_y - middle.y) * 0.45)
+  under_lip = [at(-8.0, under_y - 0.5), at(0.0, under_y + lean * 0.5), at(8.0, under_y - 0.5)]
+  brush(lips, 3.2) + brush_pair(crease, 1.5) + brush(under_lip, 2.0)
+}
+
+fn eyes(parts: Anatomy) -> List<Layer> {
+  (x, across, down) = (parts.eye_x, parts.eye_radius, parts.eye_height)
+  upper_lid = [
+    at(x - across, 0.0), at(x - across * 0.62, -down * 0.78), at(x, -down),
+    at(x + across * 0.62, -down * 0.78), at(x + across, 0.0),
+  ]
+  lower_lid = upper_lid.map(point => at(point.x, -point.y * 0.85))
+  var strokes = [
+    brush_pair(upper_lid, 2.8),
+    brush_pair(lower_lid, 1.2),
+    brush_pair(parts.brow(), parts.brow_weight),
+  ].list()
+  var glints = ""
+  pupil = across * 0.4
+  for center in [-x + 0.8, x + 0.8] {
+    strokes.push(oval(at(center, -0.5), pupil, pupil * 1.1))
+    glints.add(oval(at(center + pupil * 0.35, -0.5 - pupil * 0.4), pupil * 0.27, pupil * 0.27))
+  }
+
+  [Layer { paint: :ink, path: strokes.join("") }, Layer { paint: :paper, path: glints }]
+}
+
+fn nose(parts: Anatomy) -> List<Layer> {
+  covered(shape([parts.nose()[1..].list()]), [brush(parts.nose(), 3.0)])
+}
+
+// The main lines alone, for laying one face over another.
+pub fn tracing(face: Face) -> Text {
+  parts = Anatomy(face)
+  var path = ""
+  for points in [
+    parts.outline(), parts.hair(), parts.short_fringe(), parts.long_fringe(), parts.nose(),
+    parts.mouth(),
+  ] {
+    path.add(line(points))
+  }
+
+  for points in [parts.ear(), parts.brow()] { path.add(line(points) + line(mirrored(points))) }
+  for x in [-parts.eye_x, parts.eye_x] {
+    path.add(oval(at(x, 0.0), parts.eye_radius, parts.eye_height))
+  }
+
+  path
+}
+
+const paper_width = 210.0
+const paper_height = 250.0
+const paper_top = -105.0
+const margin = 6.0
+
+// Faces are all drawn to one scale with their eyes level, unless that would run one off its paper.
+pub fn view_box(face: Face) -> Text {
+  parts = Anatomy(face)
+  reach = (parts.ear() + parts.hair() + parts.outline()).map(point => point.x).max() else 0.0
+  (highest, lowest) = (parts.hair_top_y - margin, parts.collar_y() + bust_height + margin)
+  zoom = max(1.0, max(2.0 * (reach + margin) / paper_width, (lowest - highest) / paper_height))
+  (width, height) = (paper_width * zoom, paper_height * zoom)
+  top = min(highest, max(paper_top * zoom, lowest - height))
+  [-width / 2.0, top, width, height].map(length => "{length.round_to(1)}").join(" ")
+}
