@@ -1,8 +1,15 @@
-import ./cast
-import ./drawing/portrait { Portrait }
+import site
+import ./chapters/crowd_chapter { CrowdChapter }
+import ./chapters/opening { Opening }
+
+const config = site.Config { base: "./" }
 
 view Page() {
-  <main class="columns">
-    for person in cast.assembly(1) { <Portrait face={person.face} label={person.name}/> }
-  </main>
+  // The drawings are ink on paper, so the page stays light on a dark device.
+  <div class="light essay">
+    <Opening/>
+    <main>
+      <CrowdChapter/>
+    </main>
+  </div>
 }

@@ -1,3 +1,33 @@
 import test_tabs { css, open_tab }
+import ./caricature { exaggerate }
+import ./crowd { average_of }
+import ./reading { easel, first_crowd, shows }
 
-test "the page draws a crowd" with test_tabs { expect open_tab("/").count(css(".portrait")) == 24 }
+with test_tabs
+
+test "the opening runs from the opposite face to the caricature" {
+  tab = open_tab("/")
+  average = average_of(first_crowd())
+  expect shows(tab, "#opening figure:nth-child(1)", exaggerate(easel(), average, -200))
+  expect shows(tab, "#opening figure:nth-child(2)", average)
+  expect shows(tab, "#opening figure:nth-child(3)", easel())
+  expect shows(tab, "#opening figure:nth-child(4)", exaggerate(easel(), average, 120))
+}
+
+test "any member can be the subject, and the next after the last is the first" {
+  tab = open_tab("/")
+  expect tab.count(css("#crowd .tile")) == 24
+  tab.click("Judge Sharpener")
+  expect tab.texts(css("#crowd [aria-pressed=true]")) == ["Judge Sharpener"]
+  expect shows(tab, "#crowd [aria-pressed=true]", first_crowd()[23])
+  expect shows(tab, "#opening figure:nth-child(3)", first_crowd()[23])
+  tab.click("Show me another face")
+  expect tab.texts(css("#opening b")) == ["Senator Paperclip"]
+}
+
+test "a new crowd has new faces" {
+  tab = open_tab("/")
+  tab.click("Invent a new crowd")
+  expect not shows(tab, "#opening figure:nth-child(3)", easel())
+  expect tab.texts(css("#crowd [aria-pressed=true]")) == tab.texts(css("#opening b"))
+}

@@ -112,7 +112,7 @@ pub fn Anatomy.hair(self) -> List<Point> {
   symmetric([
     at(@cheek_x * 0.6, @hair_end_y + 14.0),
     at(@hair_x() - 3.0, @hair_end_y + 4.0),
-    at(@hair_x(), (@hair_end_y + dome_y) / 2.0),
+    at(@hair_x() + puff * 0.7, (@hair_end_y + dome_y) / 2.0),
     at(@cheek_x + 2.0 + puff, dome_y),
     at(@cheek_x * 0.62 + puff, @hair_top_y * 0.87),
     at(0.0, @hair_top_y),

@@ -1,0 +1,31 @@
+// What every chapter shares: who is being drawn, and whom they're compared with.
+import ./caricature { Amount }
+import ./cast { Scene, Seat }
+import ./crowd
+import ./face { Face }
+
+// The essay always opens on the same crowd, and on a face that makes a good first lesson.
+pub const first_seed = 1
+pub const first_seat: Seat = 5
+
+pub var seed = first_seed
+pub var seat = first_seat
+pub var scene = Scene.assembly
+
+pub live assembly = cast.assembly(@seed)
+pub live subject = @assembly[@seat]
+pub live people = cast.gather(@seed, @scene, @assembly, @seat)
+pub live faces = cast.faces_of(@people)
+pub live average = crowd.average_of(@faces)
+pub live ranking = crowd.rank(@subject.face, @faces)
+
+pub fn drawn(amount: Amount) -> Face { caricature.exaggerate(@subject.face, @average, amount) }
+
+pub fn choose_subject(chosen: Seat) { @seat = chosen }
+
+pub fn next_subject() { choose_subject((@seat + 1) % crowd.crowd_size) }
+
+pub fn invent_crowd() {
+  // Adding at least one makes sure that the crowd is new.
+  @seed += 1 + Random.below(1_000_000)
+}
