@@ -74,3 +74,13 @@ figcaption { color: var(--ink); font: italic 1.05rem/1.3 var(--serif); text-alig
 
 .tile:hover { border-color: var(--rule) }
 .tile[aria-pressed="true"] { border-color: var(--red); background: var(--red-wash) }
+
+.tracing { fill: none; stroke: var(--pencil); stroke-width: 1; stroke-linecap: round }
+.trio { display: grid; grid-template-columns: repeat(3, minmax(0, 1fr)); gap: clamp(0.25rem, 3vw, 2.5rem); max-width: 54rem; margin: 0 auto }
+.slider { max-width: 34rem; margin: 1.25rem auto 0; justify-items: center }
+.slider input { width: 100%; accent-color: var(--red) }
+
+@media (width < 40rem) {
+  .chapter > p { font-size: 1.1rem }
+  figcaption { font-size: 0.9rem }
+}

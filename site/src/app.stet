@@ -1,5 +1,6 @@
 import site
 import ./chapters/crowd_chapter { CrowdChapter }
+import ./chapters/average_chapter { AverageChapter }
 import ./chapters/opening { Opening }
 
 const config = site.Config { base: "./" }
@@ -10,6 +11,7 @@ view Page() {
     <Opening/>
     <main>
       <CrowdChapter/>
+      <AverageChapter/>
     </main>
   </div>
 }

@@ -16,3 +16,8 @@ pub view Portrait(face: Face, label: Str? = none, children: view() = view() {}) 
     children()
   </svg>
 }
+
+// A face in blue pencil, to draw over a portrait.
+pub view Tracing(face: Face) {
+  <path class="tracing" d={sketch.tracing(face)}/>
+}

@@ -1,0 +1,2 @@
+.pile svg { overflow: visible }
+.pile :global(.tracing) { stroke-width: 0.6; opacity: 0.75 }
