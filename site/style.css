@@ -21,7 +21,7 @@
 
 body { background: var(--newsprint); color: var(--ink) }
 .essay { max-width: 68rem; margin: 0 auto; padding: 0 1rem; background: none; color: var(--ink) }
-.essay > header, .chapter > h2, .chapter > p { font-family: var(--serif) }
+.essay > header, h1, .chapter > h2, .chapter > p { font-family: var(--serif) }
 
 .chapter { padding: 2.5rem 0 1.5rem; scroll-margin-top: 2.5rem }
 .chapter > h2, .chapter > p { max-width: 41rem; margin: 0 auto 1rem }
@@ -84,3 +84,10 @@ figcaption { color: var(--ink); font: italic 1.05rem/1.3 var(--serif); text-alig
   .chapter > p { font-size: 1.1rem }
   figcaption { font-size: 0.9rem }
 }
+
+.caliper { fill: none; stroke: var(--red); stroke-width: 1.8; stroke-linecap: round }
+.beside { display: grid; grid-template-columns: repeat(2, minmax(0, 1fr)); align-items: center; gap: 1.25rem 2rem }
+.verdict { margin: 0; font: 1.2rem/1.35 var(--serif) }
+.plate small { color: var(--faint) }
+
+@media (width < 56rem) { .beside { grid-template-columns: minmax(0, 1fr) } }

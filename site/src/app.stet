@@ -1,6 +1,7 @@
 import site
 import ./chapters/crowd_chapter { CrowdChapter }
 import ./chapters/average_chapter { AverageChapter }
+import ./chapters/guess_chapter { GuessChapter }
 import ./chapters/opening { Opening }
 
 const config = site.Config { base: "./" }
@@ -12,6 +13,7 @@ view Page() {
     <main>
       <CrowdChapter/>
       <AverageChapter/>
+      <GuessChapter/>
     </main>
   </div>
 }

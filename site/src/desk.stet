@@ -2,7 +2,9 @@
 import ./caricature { Amount }
 import ./cast { Scene, Seat }
 import ./crowd
-import ./face { Face }
+import ./face { Face, Feature }
+import ./picks { Picks, most_picks }
+import ./words
 
 // The essay always opens on the same crowd, and on a face that makes a good first lesson.
 pub const first_seed = 1
@@ -11,6 +13,8 @@ pub const first_seat: Seat = 5
 pub var seed = first_seed
 pub var seat = first_seat
 pub var scene = Scene.assembly
+pub var guess = Picks()
+pub var is_revealed = false
 
 pub live assembly = cast.assembly(@seed)
 pub live subject = @assembly[@seat]
@@ -18,14 +22,32 @@ pub live people = cast.gather(@seed, @scene, @assembly, @seat)
 pub live faces = cast.faces_of(@people)
 pub live average = crowd.average_of(@faces)
 pub live ranking = crowd.rank(@subject.face, @faces)
+pub live top_three = @ranking[..most_picks].list()
+
+pub fn describe(feature: Feature) -> Text { words.describe(@subject.face, @faces, feature) }
 
 pub fn drawn(amount: Amount) -> Face { caricature.exaggerate(@subject.face, @average, amount) }
 
-pub fn choose_subject(chosen: Seat) { @seat = chosen }
+pub fn choose_subject(chosen: Seat) {
+  if chosen == @seat { return }
+  @seat = chosen
+  start_afresh()
+}
 
 pub fn next_subject() { choose_subject((@seat + 1) % crowd.crowd_size) }
 
 pub fn invent_crowd() {
   // Adding at least one makes sure that the crowd is new.
   @seed += 1 + Random.below(1_000_000)
+  start_afresh()
 }
+
+// What the reader made of the last face says nothing about the next.
+fn start_afresh() {
+  @guess = Picks()
+  @is_revealed = false
+}
+
+pub fn toggle_guess(feature: Feature) { @guess.toggle(feature) }
+
+pub fn reveal_ranking() { @is_revealed = true }

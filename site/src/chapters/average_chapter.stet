@@ -32,7 +32,7 @@ pub view AverageChapter() {
             role="img"
             aria-label="The pile of tracings"
           >
-            <g opacity={0.45 + 0.55 / F64(@size)}>
+            <g opacity={0.7 + 0.3 / F64(@size)}>
               for i, face in @pile key i { <Tracing face={face}/> }
             </g>
           </svg>

@@ -1,4 +1,5 @@
-import ../face { Face }
+import ../face { Face, Feature }
+import ./calipers
 import ./sketch
 
 // A face in ink. Its children are drawn over it, to the same scale.
@@ -20,4 +21,11 @@ pub view Portrait(face: Face, label: Str? = none, children: view() = view() {}) 
 // A face in blue pencil, to draw over a portrait.
 pub view Tracing(face: Face) {
   <path class="tracing" d={sketch.tracing(face)}/>
+}
+
+// Red measuring lines, to draw over a portrait of the same face.
+pub view Calipers(face: Face, features: [Feature]) {
+  for feature in features {
+    <path class="caliper" data-feature={feature.name} d={calipers.path(face, feature)}/>
+  }
 }

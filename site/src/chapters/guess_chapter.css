@@ -1,0 +1,2 @@
+.pair { display: grid; grid-template-columns: 1fr 1fr }
+.verdict { outline: none }

@@ -1,0 +1,60 @@
+// The figures here were worked out from the first crowd's measurements with a separate calculator.
+import test_tabs { BrowserTab, css, open_tab }
+import ../crowd { average_of }
+import ../drawing/calipers
+import ../drawing/sketch
+import ../reading { easel, first_crowd, shows }
+
+with test_tabs
+
+fn pick(tab: BrowserTab, labels: [Str]) {
+  for label in labels { tab.click(css("#guess button", text: label)) }
+}
+
+test "the subject is shown under the average's tracing, and beside the average" {
+  tab = open_tab("/")
+  average = average_of(first_crowd())
+  expect shows(tab, "#guess figure.subject", easel()) and shows(tab, "#guess .average", average)
+  expect tab.attribute(css("#guess .tracing"), "d") == sketch.tracing(average)
+  tab.hover(css("#guess button", text: "Chin length"))
+  expect tab.attribute(css("#guess .subject .caliper"), "d") == calipers.path(easel(), :chin_length)
+  expect tab.attribute(css("#guess .average .caliper"), "d") == calipers.path(average, :chin_length)
+}
+
+test "a guess needs three features, and is marked against the ranking" {
+  tab = open_tab("/")
+  pick(tab, ["Face width", "Smile"])
+  expect tab.is_disabled("Check my eye") and tab.count(css(".ranking")) == 0
+  pick(tab, ["Ear size", "Hair length"])
+  expect tab.texts(css("#guess [aria-pressed=true]")) == ["Hair length", "Ear size", "Smile"]
+  tab.click("Check my eye")
+  expect tab.texts(css("#verdict"))
+    == ["What stands out: long hair, narrow face and wide mouth. You found 1 of the three."]
+  expect tab.texts(css(".phrase:has(+ .guessed)"))
+    == ["long hair", "happier mouth", "ordinary ear size"]
+  expect tab.is_focused(css("#verdict"))
+}
+
+test "the ranking goes by how rare a difference is, and not by its size" {
+  tab = open_tab("/")
+  tab.click("Just tell me")
+  expect tab.texts(css("#verdict")) == ["What stands out: long hair, narrow face and wide mouth."]
+  expect tab.count(css(".ranking li")) == 16
+  expect tab.texts(css(".ranking .phrase"))[..6]
+    == ["long hair", "narrow face", "wide mouth", "narrow nose", "long chin", "high brows"]
+  expect tab.texts(css(".ranking .millimeters"))[..5]
+    == ["+46.1 mm", "−21.5 mm", "+13.4 mm", "−6.0 mm", "+8.8 mm"]
+  expect tab.texts(css(".ranking .score"))[..5] == ["2.0×", "2.0×", "1.5×", "1.4×", "1.3×"]
+  expect tab.attribute(css(".ranking li:nth-child(2) .subject"), "cx") == "40"
+  expect tab.count(css(".ranking li:nth-child(2) .member")) == 24
+}
+
+test "a new subject gets a new guess, but choosing the same one again keeps it" {
+  tab = open_tab("/")
+  pick(tab, ["Smile"])
+  tab.click("Just tell me")
+  tab.click(css("#crowd .tile", text: "Minister Easel"))
+  expect tab.count(css(".ranking")) == 1
+  tab.click(each("Mayor Doodle", "Invent a new crowd", "Show me another face"))
+  expect tab.count(css(".ranking")) == 0 and tab.is_visible("0 of 3 picked")
+}

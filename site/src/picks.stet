@@ -1,0 +1,35 @@
+import ./face { Feature }
+
+pub const most_picks = 3
+
+// Up to three different features, oldest first.
+pub type Picks { pub readonly features: List<Feature> }
+  claim @features.size <= most_picks
+  claim every later in 0..@features.size {
+    every earlier in 0..later { @features[earlier] != @features[later] }
+  }
+
+pub fn Picks.new() -> Picks { Picks { features: [] } }
+
+pub fn Picks.is_full(self) -> Bool { @features.size == most_picks }
+
+// A fourth pick takes the place of the oldest, so that a press is never ignored.
+pub fn Picks.toggle(edit self, feature: Feature) {
+  claim @features.has(feature) == not (old @features).has(feature)
+
+  if @features.find(feature) is some(place) {
+    @features.remove(place)
+    return
+  }
+
+  if @features.size == most_picks { @features.remove(0) }
+  @features.push(feature)
+}
+
+test "a fourth pick replaces the first, and a second press takes one back" {
+  var picks = Picks()
+  for feature in [Feature.smile, :forehead, :eye_gap, :ear_size] { picks.toggle(feature) }
+  expect picks.features == [Feature.forehead, :eye_gap, :ear_size]
+  picks.toggle(:eye_gap)
+  expect picks.features == [Feature.forehead, :ear_size]
+}

@@ -1,0 +1,47 @@
+// How the essay puts measurements into words.
+import ./crowd { Crowd, deviations }
+import ./face { Face, Feature }
+
+// What a feature is called when it's below the average, and when it's above.
+table extremes(feature: Feature) -> (Str, Str) {
+  :hair_height => ("flat hair", "tall hair")
+  :hair_length => ("short hair", "long hair")
+  :forehead    => ("low forehead", "high forehead")
+  :brow_height => ("low brows", "high brows")
+  :brow_slant  => ("sterner brows", "more worried brows")
+  :brow_weight => ("fine brows", "heavy brows")
+  :eye_size    => ("small eyes", "large eyes")
+  :eye_gap     => ("close-set eyes", "wide-set eyes")
+  :ear_size    => ("small ears", "large ears")
+  :face_width  => ("narrow face", "wide face")
+  :nose_length => ("short nose", "long nose")
+  :nose_width  => ("narrow nose", "wide nose")
+  :mouth_width => ("small mouth", "wide mouth")
+  :smile       => ("glummer mouth", "happier mouth")
+  :jaw_width   => ("narrow jaw", "broad jaw")
+  :chin_length => ("short chin", "long chin")
+}
+
+// Within this many standard deviations of the mean, nobody would remark on a feature.
+const unremarkable = 0.5
+
+pub fn describe(face: Face, crowd: Crowd, feature: Feature) -> Text {
+  distance = deviations(face, crowd, feature)
+  if distance.abs() < unremarkable { return "ordinary {feature.label.lower_ascii()}" }
+  (below, above) = extremes(feature)
+  if distance < 0.0 { below } else { above }
+}
+
+pub fn listed(phrases: [Text]) -> Text {
+  last = phrases.last() else return "nothing"
+  if phrases.size == 1 { last } else { "{phrases[..phrases.size - 1].join(", ")} and {last}" }
+}
+
+// A difference in tenths of a millimeter, with its sign.
+pub fn difference(tenths: Int) -> Text {
+  sign = if tenths > 0 { "+" } else if tenths < 0 { "−" } else { "" }
+  "{sign}{tenths.abs() / 10}.{tenths.abs() % 10} mm"
+}
+
+expect [difference(-5), difference(0), difference(123)] == ["−0.5 mm", "0.0 mm", "+12.3 mm"]
+expect [listed([]), listed(["a"]), listed(["a", "b", "c"])] == ["nothing", "a", "a, b and c"]
