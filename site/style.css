@@ -47,13 +47,14 @@ body { background: var(--newsprint); color: var(--ink) }
 }
 
 figure { margin: 0; min-width: 0 }
-figcaption { color: var(--ink); font: italic 1.05rem/1.3 var(--serif); text-align: center }
+figcaption { color: var(--ink); font: italic 1.05rem/1.3 var(--serif); text-align: center; text-wrap: balance }
 .portrait { display: block; width: 100%; height: auto; aspect-ratio: 210 / 250 }
 .red { color: var(--red) }
 .blue { color: var(--blue) }
 .actions { display: flex; flex-wrap: wrap; align-items: center; gap: 0.6rem; font-family: var(--font-sans) }
 .actions > button:not(.primary) { border: 1px solid var(--faint); background: var(--paper) }
 .actions > button:not(.primary):hover { border-color: var(--ink); background: var(--newsprint) }
+label.centered { width: fit-content; margin-inline: auto }
 
 .tile {
   display: flex;

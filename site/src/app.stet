@@ -2,6 +2,7 @@ import site
 import ./chapters/crowd_chapter { CrowdChapter }
 import ./chapters/average_chapter { AverageChapter }
 import ./chapters/guess_chapter { GuessChapter }
+import ./chapters/stretch_chapter { StretchChapter }
 import ./chapters/opening { Opening }
 
 const config = site.Config { base: "./" }
@@ -14,6 +15,7 @@ view Page() {
       <CrowdChapter/>
       <AverageChapter/>
       <GuessChapter/>
+      <StretchChapter/>
     </main>
   </div>
 }

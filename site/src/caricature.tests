@@ -19,7 +19,7 @@ test "features that aren't chosen are left alone" {
 }
 
 test "a difference that's too large to draw stops at the limit" {
-  expect exaggerate(face_with([(:eye_size, 150)]), Face.usual(), 200).of(:eye_size) == 100
+  expect exaggerate(face_with([(:eye_size, 150)]), Face.usual(), 200).of(:eye_size) == 70
 }
 
 test "no exaggeration gives back the very same face" (

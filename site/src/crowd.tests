@@ -48,7 +48,7 @@ test "nothing is unusual in a crowd of one, or of twins" {
 
 test "the most extreme crowd doesn't overflow" {
   var crowd = List.filled(crowd_size, face_with([(:hair_length, 0)]))
-  crowd[0] = face_with([(:hair_length, 1250)])
+  crowd[0] = face_with([(:hair_length, 1950)])
   expect unusualness(crowd[0], crowd, :hair_length) == 23_000_000
 }
 

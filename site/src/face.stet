@@ -7,22 +7,22 @@ pub type Measure = Int where -200 <= it <= 2000
 // the limits of what can be drawn. There's deliberately no skin, eyelid, lip or hair texture here.
 pub table Feature | label: Str | usual: Measure | scatter: Measure | least: Measure
     | most: Measure {
-  hair_height | "Hair height" | 200  | 70  | 30   | 620
-  hair_length | "Hair length" | 480  | 210 | 0    | 1250
-  forehead    | "Forehead"    | 360  | 65  | 120  | 800
-  brow_height | "Brow height" | 100  | 28  | 20   | 270
-  brow_slant  | "Brow slant"  | 0    | 32  | -130 | 130
-  brow_weight | "Brow weight" | 46   | 14  | 8    | 130
-  eye_size    | "Eye size"    | 230  | 30  | 100  | 420
-  eye_gap     | "Eye spacing" | 250  | 44  | 60   | 540
-  ear_size    | "Ear size"    | 400  | 68  | 160  | 840
-  face_width  | "Face width"  | 1270 | 85  | 900  | 1850
-  nose_length | "Nose length" | 370  | 58  | 140  | 850
-  nose_width  | "Nose width"  | 300  | 48  | 120  | 750
-  mouth_width | "Mouth width" | 500  | 80  | 200  | 1000
-  smile       | "Smile"       | 20   | 38  | -140 | 180
-  jaw_width   | "Jaw width"   | 1000 | 115 | 500  | 1700
-  chin_length | "Chin length" | 400  | 70  | 160  | 850
+  hair_height | "Hair height" | 200  | 70  | 10   | 700
+  hair_length | "Hair length" | 480  | 210 | 0    | 1950
+  forehead    | "Forehead"    | 360  | 65  | 60   | 850
+  brow_height | "Brow height" | 100  | 28  | 10   | 290
+  brow_slant  | "Brow slant"  | 0    | 32  | -170 | 170
+  brow_weight | "Brow weight" | 46   | 14  | 5    | 140
+  eye_size    | "Eye size"    | 230  | 30  | 70   | 440
+  eye_gap     | "Eye spacing" | 250  | 44  | 20   | 560
+  ear_size    | "Ear size"    | 400  | 68  | 80   | 880
+  face_width  | "Face width"  | 1270 | 85  | 620  | 1900
+  nose_length | "Nose length" | 370  | 58  | 100  | 850
+  nose_width  | "Nose width"  | 300  | 48  | 70   | 750
+  mouth_width | "Mouth width" | 500  | 80  | 120  | 1050
+  smile       | "Smile"       | 20   | 38  | -170 | 230
+  jaw_width   | "Jaw width"   | 1000 | 115 | 360  | 1800
+  chin_length | "Chin length" | 400  | 70  | 140  | 900
 }
 
 pub const feature_count = 16

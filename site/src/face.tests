@@ -11,5 +11,5 @@ test "a feature stops at the limits of what can be drawn" {
   var face = Face.usual()
   face.set(:eye_size, -5000)
   face.set(:ear_size, 5000)
-  expect (face.of(:eye_size), face.of(:ear_size)) == (100, 840)
+  expect (face.of(:eye_size), face.of(:ear_size)) == (70, 880)
 }

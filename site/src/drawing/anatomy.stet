@@ -59,7 +59,7 @@ pub fn Anatomy.new(face: Face) -> Anatomy {
     smile: millimeters(face, :smile),
     chin_y: mouth_y + millimeters(face, :chin_length),
     // The outline gives way to eyes or a mouth that wouldn't fit inside it.
-    cheek_x: max(millimeters(face, :face_width) / 2.0, eye_x + eye_radius + 8.0),
+    cheek_x: max(millimeters(face, :face_width) / 2.0, eye_x + eye_radius + 2.0),
     jaw_x: max(millimeters(face, :jaw_width) / 2.0, mouth_x + 5.0),
   }
 }
@@ -105,22 +105,26 @@ pub fn Anatomy.long_fringe(self) -> List<Point> {
 
 pub fn Anatomy.hair_x(self) -> F64 { @cheek_x + 5.0 + (@hair_end_y - temple_y) * 0.09 }
 
-// The outside of the hair, from its end on the right to its end on the left.
+// The outside of the hair, from behind the neck on the right, over the top, to the left.
 pub fn Anatomy.hair(self) -> List<Point> {
   dome_y = @hair_top_y * 0.5
   puff = (@hairline_y - @hair_top_y) * 0.3 - 5.0
   symmetric([
-    at(@cheek_x * 0.6, @hair_end_y + 14.0),
+    at(@hair_x() * 0.45, min(@hair_end_y, @chin_y - 14.0)),
+    at(@hair_x() * 0.66, @hair_end_y + 12.0),
     at(@hair_x() - 3.0, @hair_end_y + 4.0),
-    at(@hair_x() + puff * 0.7, (@hair_end_y + dome_y) / 2.0),
+    at(
+      (@hair_x() + @cheek_x + puff) / 2.0 + (@hair_end_y - dome_y) * 0.05,
+      (@hair_end_y + dome_y) / 2.0,
+    ),
     at(@cheek_x + 2.0 + puff, dome_y),
     at(@cheek_x * 0.62 + puff, @hair_top_y * 0.87),
     at(0.0, @hair_top_y),
   ])
 }
 
-// Long hair comes with a longer neck, so that it ends above the shoulders.
-pub fn Anatomy.collar_y(self) -> F64 { max(@chin_y, @hair_end_y + 4.0) }
+// The picture goes down far enough to show long hair lying on the jacket.
+pub fn Anatomy.hem_y(self) -> F64 { max(@chin_y + 33.0, @hair_end_y + 24.0) }
 
 // This and the other paired parts are the ones on the right of the picture.
 pub fn Anatomy.ear(self) -> List<Point> {

@@ -13,7 +13,7 @@ pub data Layer { paint: Paint, path: Text }
 
 pub fn layers(face: Face) -> List<Layer> {
   parts = Anatomy(face)
-  hair(parts) + shoulders(parts) + ears(parts) + head(parts) + eyes(parts) + nose(parts)
+  jacket(parts) + hair(parts) + neck(parts) + ears(parts) + head(parts) + eyes(parts) + nose(parts)
 }
 
 // Each part hides what's behind it, and then gets its lines.
@@ -29,9 +29,9 @@ fn hair(parts: Anatomy) -> List<Layer> {
   edge = parts.hair()
   var strokes = [brush(edge, 3.6)].list()
   for depth in [0.32, 0.64] {
-    strokes.push(brush(strand(parts.long_fringe(), edge[3..7].reversed(), depth), 1.4))
-    strokes.push(brush(strand(parts.short_fringe(), edge[6..9].reversed(), depth), 1.2))
-    strokes.push(brush_pair(strand(mirrored(edge[..3]), edge[..3], 0.8 + depth * 0.22), 1.1))
+    strokes.push(brush(strand(parts.long_fringe(), edge[4..8].reversed(), depth), 1.4))
+    strokes.push(brush(strand(parts.short_fringe(), edge[7..10].reversed(), depth), 1.2))
+    strokes.push(brush_pair(strand(mirrored(edge[1..4]), edge[1..4], 0.8 + depth * 0.22), 1.1))
   }
 
   covered(shape([edge]), strokes, paint: :wash)
@@ -47,22 +47,31 @@ fn strand(inner: [Point], outer: [Point], depth: F64) -> List<Point> {
   })
 }
 
-const bust_height = 33.0
+fn neck_x(parts: Anatomy) -> F64 { 11.0 + parts.jaw_x * 0.26 }
 
-fn shoulders(parts: Anatomy) -> List<Layer> {
-  (x, y) = (11.0 + parts.jaw_x * 0.26, parts.collar_y())
-  shoulder = [at(x, y - 3.0), at(x + 28.0, y + 7.0), at(x + 46.0, y + 24.0)].list()
-  hem = [at(x + 46.0, y + 24.0), at(0.0, y + bust_height), at(-x - 46.0, y + 24.0)].list()
-  neck = [at(x, parts.mouth_y), at(x, y - 12.0), at(x + 1.0, y)].list()
-  collar = [at(x + 1.0, y - 3.0), at(x * 0.6, y + 8.0), at(0.0, y + 13.0)]
-  shirt_front = [
-    [at(x + 2.0, y - 2.0), at(x + 1.0, y + 11.0), at(x * 0.62, y + 24.0)].list(),
-    [at(0.0, y + 14.0)],
-  ]
-  jacket = Layer { paint: :ink, path: shape([shoulder, hem, mirrored(shoulder).reversed()]) }
-  front =
-    shape([neck] + shirt_front + [mirrored(shirt_front[0]).reversed(), mirrored(neck).reversed()])
-  [jacket] + covered(front, [brush_pair(neck, 2.6), brush_pair(collar, 1.9)])
+fn jacket(parts: Anatomy) -> List<Layer> {
+  (x, y) = (neck_x(parts), parts.chin_y)
+  corner = at(x + 40.0 + (parts.hem_y() - y) * 0.2, parts.hem_y() - 9.0)
+  shoulder = [at(x, y - 3.0), at(x + 30.0, y + 8.0), corner].list()
+  hem = [corner, at(0.0, parts.hem_y()), at(-corner.x, corner.y)].list()
+  [Layer { paint: :ink, path: shape([shoulder, hem, mirrored(shoulder).reversed()]) }]
+}
+
+fn neck(parts: Anatomy) -> List<Layer> {
+  (x, y) = (neck_x(parts), parts.chin_y)
+  side = [at(x, parts.mouth_y), at(x, y - 12.0), at(x + 1.0, y)].list()
+  neckline = [at(x + 1.0, y - 3.0), at(x * 0.6, y + 8.0), at(0.0, y + 13.0)]
+  collar = [at(x + 2.0, y - 2.0), at(x + 1.0, y + 11.0), at(x * 0.62, y + 24.0)].list()
+  covered(
+    shape([
+      side,
+      collar,
+      [at(0.0, y + 14.0)],
+      mirrored(collar).reversed(),
+      mirrored(side).reversed(),
+    ]),
+    [brush_pair(side, 2.6), brush_pair(neckline, 1.9), brush_pair(collar, 1.4)],
+  )
 }
 
 fn ears(parts: Anatomy) -> List<Layer> {
@@ -148,7 +157,7 @@ const margin = 6.0
 pub fn view_box(face: Face) -> Text {
   parts = Anatomy(face)
   reach = (parts.ear() + parts.hair() + parts.outline()).map(point => point.x).max() else 0.0
-  (highest, lowest) = (parts.hair_top_y - margin, parts.collar_y() + bust_height + margin)
+  (highest, lowest) = (parts.hair_top_y - margin, parts.hem_y() + margin)
   zoom = max(1.0, max(2.0 * (reach + margin) / paper_width, (lowest - highest) / paper_height))
   (width, height) = (paper_width * zoom, paper_height * zoom)
   top = min(highest, max(paper_top * zoom, lowest - height))
