@@ -3,6 +3,7 @@ import ./chapters/crowd_chapter { CrowdChapter }
 import ./chapters/average_chapter { AverageChapter }
 import ./chapters/guess_chapter { GuessChapter }
 import ./chapters/stretch_chapter { StretchChapter }
+import ./chapters/nose_chapter { NoseChapter }
 import ./chapters/opening { Opening }
 
 const config = site.Config { base: "./" }
@@ -16,6 +17,7 @@ view Page() {
       <AverageChapter/>
       <GuessChapter/>
       <StretchChapter/>
+      <NoseChapter/>
     </main>
   </div>
 }

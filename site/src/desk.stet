@@ -4,6 +4,7 @@ import ./cast { Scene, Seat }
 import ./crowd
 import ./face { Face, Feature }
 import ./picks { Picks, most_picks }
+import ./witness { Witness }
 import ./words
 
 // The essay always opens on the same crowd, and on a face that makes a good first lesson.
@@ -21,6 +22,7 @@ pub live subject = @assembly[@seat]
 pub live people = cast.gather(@seed, @scene, @assembly, @seat)
 pub live faces = cast.faces_of(@people)
 pub live average = crowd.average_of(@faces)
+pub live witness = Witness(@faces)
 pub live ranking = crowd.rank(@subject.face, @faces)
 pub live top_three = @ranking[..most_picks].list()
 

@@ -1,0 +1,33 @@
+// The figures here were worked out from the first crowd's measurements with a separate calculator.
+import test_tabs { css, open_tab }
+import ../caricature { exaggerate, with_stock_nose }
+import ../crowd { average_of }
+import ../reading { easel, first_crowd, shows }
+
+with test_tabs
+
+test "with no push, both drawings are the portrait, and everyone is recognized" {
+  tab = open_tab("/")
+  tab.type("How hard to push", "0")
+  expect shows(tab, "#own-differences .evidence", easel())
+  expect shows(tab, "#stock-nose .evidence", easel())
+  expect tab.texts(css("#nose .verdict b")) == ["Right.", "Right."]
+  expect tab.texts(css("#nose .tally b")) == ["24 of 24", "24 of 24"]
+}
+
+test "pushed hard, the caricature keeps its likeness and the stock nose loses it" {
+  tab = open_tab("/")
+  tab.type("How hard to push", "150")
+  expect shows(
+    tab,
+    "#own-differences .evidence",
+    exaggerate(easel(), average_of(first_crowd()), 150),
+  )
+  expect shows(tab, "#stock-nose .evidence", with_stock_nose(easel(), 150))
+  expect tab.texts(css("#nose .answer")) == ["“That's Minister Easel.”", "“That's Judge Crayon.”"]
+  expect tab.texts(css("#nose .verdict b")) == ["Right.", "Wrong."]
+  expect tab.texts(css("#own-differences .subject .percent")) == ["100%"]
+  expect tab.texts(css("#stock-nose .name")) == ["Judge Crayon", "Judge Stencil", "Minister Easel"]
+  expect tab.texts(css("#stock-nose .percent")) == ["32%", "30%", "6%"]
+  expect tab.texts(css("#nose .tally b")) == ["24 of 24", "12 of 24"]
+}
