@@ -1,9 +1,11 @@
 import site
 import ./chapters/crowd_chapter { CrowdChapter }
 import ./chapters/average_chapter { AverageChapter }
+import ./chapters/desk_bar { DeskBar }
 import ./chapters/guess_chapter { GuessChapter }
 import ./chapters/stretch_chapter { StretchChapter }
 import ./chapters/nose_chapter { NoseChapter }
+import ./chapters/scene_chapter { SceneChapter }
 import ./chapters/opening { Opening }
 
 const config = site.Config { base: "./" }
@@ -12,12 +14,14 @@ view Page() {
   // The drawings are ink on paper, so the page stays light on a dark device.
   <div class="light essay">
     <Opening/>
+    <DeskBar/>
     <main>
       <CrowdChapter/>
       <AverageChapter/>
       <GuessChapter/>
       <StretchChapter/>
       <NoseChapter/>
+      <SceneChapter/>
     </main>
   </div>
 }

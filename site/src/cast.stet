@@ -9,16 +9,16 @@ pub type Cast = List<Person> where it.size == crowd_size
 
 pub table Scene    | label: Str              | title: Str   | description: Str {
   assembly         | "the Assembly"          | "Member"     | "A bit of everything."
-  campaign_bus     | "the campaign bus"      | "Delegate"   | "All grins and hairspray."
+  campaign_team    | "the campaign team"     | "Delegate"   | "All grins and hairspray."
   budget_committee | "the budget committee"  | "Auditor"    | "Nobody here has smiled since spring."
   lookalikes       | "the lookalike contest" | "Contestant" | "They've all copied your subject's top three."
 }
 
 // How far a scene's faces lean from the usual, in tenths of a millimeter.
 table habit(scene: Scene, feature: Feature) -> Int {
-  :campaign_bus     | :smile       => 85
-  :campaign_bus     | :hair_height => 140
-  :campaign_bus     | :brow_height => 50
+  :campaign_team    | :smile       => 85
+  :campaign_team    | :hair_height => 140
+  :campaign_team    | :brow_height => 50
   :budget_committee | :smile       => -85
   :budget_committee | :brow_slant  => -65
   :budget_committee | :hair_height => -70

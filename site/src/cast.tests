@@ -14,9 +14,9 @@ test "everyone in a scene has a name and a face of their own" (
   expect cast.all(one => cast.count(other => other.name == one.name or other.face == one.face) == 1)
 }
 
-test "the bus grins and the committee scowls" {
+test "the campaign team grins and the committee scowls" {
   members = assembly(each(0..5))
-  expect average_of(faces_of(gather(1, :campaign_bus, members, 0))).of(:smile) > 70
+  expect average_of(faces_of(gather(1, :campaign_team, members, 0))).of(:smile) > 70
   expect average_of(faces_of(gather(1, :budget_committee, members, 0))).of(:smile) < -30
 }
 

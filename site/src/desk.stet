@@ -36,6 +36,8 @@ pub fn choose_subject(chosen: Seat) {
   start_afresh()
 }
 
+pub fn choose_scene(chosen: Scene) { @scene = chosen }
+
 pub fn next_subject() { choose_subject((@seat + 1) % crowd.crowd_size) }
 
 pub fn invent_crowd() {
