@@ -6,6 +6,7 @@ import ./chapters/guess_chapter { GuessChapter }
 import ./chapters/stretch_chapter { StretchChapter }
 import ./chapters/nose_chapter { NoseChapter }
 import ./chapters/scene_chapter { SceneChapter }
+import ./chapters/strokes_chapter { StrokesChapter }
 import ./chapters/opening { Opening }
 
 const config = site.Config { base: "./" }
@@ -22,6 +23,7 @@ view Page() {
       <StretchChapter/>
       <NoseChapter/>
       <SceneChapter/>
+      <StrokesChapter/>
     </main>
   </div>
 }

@@ -17,6 +17,9 @@ pub var scene = Scene.assembly
 pub var guess = Picks()
 pub var is_revealed = false
 
+// Until the reader chooses what to exaggerate, it's the top three in whichever crowd is current.
+var own_strokes: Picks? = none
+
 pub live assembly = cast.assembly(@seed)
 pub live subject = @assembly[@seat]
 pub live people = cast.gather(@seed, @scene, @assembly, @seat)
@@ -25,6 +28,12 @@ pub live average = crowd.average_of(@faces)
 pub live witness = Witness(@faces)
 pub live ranking = crowd.rank(@subject.face, @faces)
 pub live top_three = @ranking[..most_picks].list()
+
+// They're reversed so that a fourth pick replaces the weakest of the three.
+pub live strokes = @own_strokes else Picks.from(@top_three.reversed())
+
+pub live quick_sketch =
+  caricature.exaggerate(@subject.face, @average, caricature.bold, chosen: @strokes.features)
 
 pub fn describe(feature: Feature) -> Text { words.describe(@subject.face, @faces, feature) }
 
@@ -50,8 +59,17 @@ pub fn invent_crowd() {
 fn start_afresh() {
   @guess = Picks()
   @is_revealed = false
+  @own_strokes = none
 }
 
 pub fn toggle_guess(feature: Feature) { @guess.toggle(feature) }
 
 pub fn reveal_ranking() { @is_revealed = true }
+
+pub fn choose_strokes(chosen: Picks?) { @own_strokes = chosen }
+
+pub fn toggle_stroke(feature: Feature) {
+  var chosen = @strokes
+  chosen.toggle(feature)
+  @own_strokes = chosen
+}

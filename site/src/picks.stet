@@ -11,6 +11,12 @@ pub type Picks { pub readonly features: List<Feature> }
 
 pub fn Picks.new() -> Picks { Picks { features: [] } }
 
+pub fn Picks.from(features: [Feature]) -> Picks {
+  var picks = Picks()
+  for feature in features { picks.toggle(feature) }
+  picks
+}
+
 pub fn Picks.is_full(self) -> Bool { @features.size == most_picks }
 
 // A fourth pick takes the place of the oldest, so that a press is never ignored.
