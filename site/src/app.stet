@@ -7,6 +7,7 @@ import ./chapters/stretch_chapter { StretchChapter }
 import ./chapters/nose_chapter { NoseChapter }
 import ./chapters/scene_chapter { SceneChapter }
 import ./chapters/strokes_chapter { StrokesChapter }
+import ./chapters/lineup_chapter { LineupChapter }
 import ./chapters/opening { Opening }
 
 const config = site.Config { base: "./" }
@@ -24,6 +25,7 @@ view Page() {
       <NoseChapter/>
       <SceneChapter/>
       <StrokesChapter/>
+      <LineupChapter/>
     </main>
   </div>
 }

@@ -1,0 +1,112 @@
+import ../cast { Seat }
+import ../crowd { crowd_size }
+import ../desk
+import ../drawing/portrait { Portrait }
+import ../lineup { lineup_size }
+import ../round { Round, Style }
+
+const glance = 1.5s
+
+// `style` is how the next stranger will be drawn.
+pub view LineupGame(style: Style, is_unhurried: Bool, on.finish: Round) {
+  var round: Round? = none
+  var last_stranger = desk.seat
+  live is_glancing = start.running and not is_unhurried
+  live is_open = @round is some(current) and current.answer is none
+
+  action start(next: Round) {
+    restart if running
+
+    @round = next
+    Window.focus("lineup-message")
+    await sleep(glance)
+  }
+
+  fn line_up_subject() {
+    start(Round(desk.people, desk.seat, desk.quick_sketch, none, Random.below(lineup_size)))
+  }
+
+  fn line_up_stranger() {
+    seats = List.filled_by(crowd_size, seat => Seat(seat))
+    strangers = seats.filter(seat => seat != desk.seat and seat != @last_stranger)
+    @last_stranger = strangers[Random.below(strangers.size)]
+    sketch = style.sketch(desk.faces[@last_stranger], desk.faces)
+    start(Round(desk.people, @last_stranger, sketch, style, Random.below(lineup_size)))
+  }
+
+  fn answer(place: Size) {
+    var current = @round else return
+    if not current.give_answer(place) { return }
+    start.stop()
+    @round = current
+    on.finish(current)
+    Window.focus("lineup-message")
+  }
+
+  <div class="briefing">
+    <figure class="sketch">
+      if @round is some(current) and (@is_glancing or is_unhurried or not @is_open) {
+        <Portrait face={current.sketch} label="The sketch"/>
+      } else {
+        <div class="portrait face-down" aria-hidden="true">"?"</div>
+      }
+    </figure>
+    <div class="stack">
+      <p id="lineup-message" class="verdict" role="status" tabindex="-1">
+        {message(@round, @is_glancing)}
+      </p>
+      <div class="actions">
+        <button class.primary={@round is none} disabled={@is_open} on.click={line_up_subject()}>
+          "Test my sketch"
+        </button>
+        <button
+          class.primary={@round is not none}
+          disabled={@is_open}
+          on.click={line_up_stranger()}
+        >
+          "Try a stranger"
+        </button>
+      </div>
+    </div>
+  </div>
+  <div class="wall" role="group" aria-label="The lineup">
+    if @round is some(current) and not @is_glancing {
+      for place, _ in current.lineup.people key place {
+        <Standing round={current} place={place} on.choose={answer(place)}/>
+      }
+    } else {
+      for place in 0..lineup_size {
+        <div class="tile vacant" aria-hidden="true">
+          <div class="portrait"></div><span class="placard">"{place + 1}"</span>
+        </div>
+      }
+    }
+  </div>
+}
+
+view Standing(round: Round, place: Size, on.choose) {
+  live person = round.lineup.people[place]
+  live is_over = round.answer is not none
+
+  <button
+    class="plain tile"
+    class.culprit={@is_over and round.lineup.is_subject(place)}
+    class.mistaken={round.answer == place and not round.is_won()}
+    disabled={@is_over}
+    on.click={on.choose()}
+  >
+    <Portrait face={@person.face}/>
+    <span class="placard">
+      if @is_over { {@person.name} } else { "No. {place + 1}" }
+    </span>
+  </button>
+}
+
+fn message(round: Round?, is_glancing: Bool) -> Text {
+  current = round else return "The sketch is face down. Turn it over when you're ready."
+  place = current.answer else return if is_glancing { "Look quickly…" } else { "Who was that?" }
+  name = current.lineup.subject.name
+  how = current.style?.confession else "That was your own sketch."
+  if current.is_won() { return "Yes, it's {name}. {how}" }
+  "No, you picked {current.lineup.people[place].name}. It was {name}. {how}"
+}
