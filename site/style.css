@@ -52,8 +52,8 @@ figcaption { color: var(--ink); font: italic 1.05rem/1.3 var(--serif); text-alig
 .red { color: var(--red) }
 .blue { color: var(--blue) }
 .actions { display: flex; flex-wrap: wrap; align-items: center; gap: 0.6rem; font-family: var(--font-sans) }
-.actions > button:not(.primary) { border: 1px solid var(--faint); background: var(--paper) }
-.actions > button:not(.primary):hover { border-color: var(--ink); background: var(--newsprint) }
+.actions > :is(button, .button):not(.primary) { border: 1px solid var(--faint); background: var(--paper) }
+.actions > :is(button, .button):not(.primary):hover { border-color: var(--ink); background: var(--newsprint) }
 label.centered { width: fit-content; margin-inline: auto }
 
 .tile {

@@ -8,6 +8,7 @@ import ./chapters/nose_chapter { NoseChapter }
 import ./chapters/scene_chapter { SceneChapter }
 import ./chapters/strokes_chapter { StrokesChapter }
 import ./chapters/lineup_chapter { LineupChapter }
+import ./chapters/closing { Closing }
 import ./chapters/opening { Opening }
 
 const config = site.Config { base: "./" }
@@ -26,6 +27,7 @@ view Page() {
       <SceneChapter/>
       <StrokesChapter/>
       <LineupChapter/>
+      <Closing/>
     </main>
   </div>
 }

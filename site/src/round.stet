@@ -7,11 +7,11 @@ import ./lineup { Lineup }
 import ./picks { most_picks }
 import ./witness { Witness }
 
-pub table Style | label: Str | confession: Str {
-  caricature | "Caricature" | "That was a full caricature."
-  stock_nose | "Stock nose" | "That was a stock nose."
-  three_features | "Top three only" | "I pushed only three features."
-  portrait | "Straight portrait" | "That was a straight portrait."
+pub table Style  | label: Str          | confession: Str {
+  caricature     | "Caricature"        | "That was a full caricature."
+  stock_nose     | "Stock nose"        | "That was a stock nose."
+  three_features | "Top three only"    | "I pushed only three features."
+  portrait       | "Straight portrait" | "That was a straight portrait."
 }
 
 pub fn Style.sketch(self, face: Face, faces: Crowd) -> Face {
