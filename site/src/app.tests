@@ -1,4 +1,4 @@
-import test_tabs { css, open_tab }
+import test_tabs { css, open_tab, wait }
 import ./caricature { exaggerate }
 import ./crowd { average_of }
 import ./reading { easel, first_crowd, shows }
@@ -30,4 +30,32 @@ test "a new crowd has new faces" {
   tab.click("Invent a new crowd")
   expect not shows(tab, "#opening figure:nth-child(3)", easel())
   expect tab.texts(css("#crowd [aria-pressed=true]")) == tab.texts(css("#opening b"))
+}
+
+test "the links move down the page, and keep the reader's choices" {
+  tab = open_tab("/")
+  tab.click("Mayor Doodle")
+  tab.click("Start the lesson")
+  tab.click("Draw someone else")
+  expect tab.address().ends_with("#crowd") and tab.texts(css("#opening b")) == ["Mayor Doodle"]
+}
+
+test "the essay fits a small phone" {
+  set_time_limit(120s)
+  tab = open_tab("/")
+  tab.resize(340, 700)
+  tab.set_reduced_motion(true)
+  expect not tab.overflows_horizontally(css("html"))
+  tab.click(css("#scene-lookalikes"))
+  tab.click("Just tell me")
+  tab.click("See the measurements, in millimeters")
+  tab.click("Try a stranger")
+  wait(2s)
+  tab.click("No. 1")
+  expect not tab.overflows_horizontally(css("html"))
+}
+
+test "nothing that a reader does at random breaks the page" {
+  set_time_limit(120s)
+  open_tab("/").run_random_steps(150)
 }

@@ -29,5 +29,5 @@ p.colophon { padding-top: 1rem; border-top: 1px solid var(--rule); color: var(--
 
 @media (width < 40rem) {
   .note { grid-template-columns: minmax(0, 1fr) }
-  figure { width: 60%; margin-inline: auto }
+  figure { width: 60%; margin: 0.75rem auto 0 }
 }

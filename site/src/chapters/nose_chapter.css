@@ -4,6 +4,7 @@
 .trial:last-child { padding-left: clamp(0.4rem, 2.5vw, 1.75rem) }
 h3, .tally { text-align: center }
 .tally { margin: 0.4rem 0 0 }
+.tally b { white-space: nowrap }
 .hearing { display: grid; grid-template-columns: repeat(2, minmax(0, 1fr)); align-items: center; gap: 0.5rem; margin-top: 0.5rem }
 .verdict { min-height: 4.1em; align-content: center }
 .verdict b { display: block }

@@ -26,5 +26,5 @@ svg { display: block; width: 100% }
 
 @media (width < 40rem) {
   ol { font-size: 0.8rem }
-  li { grid-template-columns: 1rem 7rem minmax(0, 1fr) 4rem 1.9rem; gap: 0.15rem; padding: 0.2rem }
+  li { grid-template-columns: 1.1rem 7.8rem minmax(0, 1fr) 4rem 1.9rem; gap: 0.15rem; padding: 0.2rem }
 }

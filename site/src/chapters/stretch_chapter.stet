@@ -69,8 +69,8 @@ pub view StretchChapter() {
       </details>
     </div>
     <p>
-      "On the right, the drawing leaves the crowd behind, so it's ever harder to mistake for anyone "
-      "else. On the left is a stranger who is just as unusual, in precisely the wrong ways. If a "
+      "To the right, the drawing leaves the crowd behind, so it's ever harder to mistake for anyone "
+      "else. To the left is a stranger who is just as unusual, in precisely the wrong ways. If a "
       "likeness won't come, check that you haven't pushed something backward."
     </p>
   </Chapter>

@@ -31,10 +31,21 @@ fn hair(parts: Anatomy) -> List<Layer> {
   for depth in [0.32, 0.64] {
     strokes.push(brush(strand(parts.long_fringe(), edge[4..8].reversed(), depth), 1.4))
     strokes.push(brush(strand(parts.short_fringe(), edge[7..10].reversed(), depth), 1.2))
-    strokes.push(brush_pair(strand(mirrored(edge[1..4]), edge[1..4], 0.8 + depth * 0.22), 1.1))
+    strokes.push(brush_pair(lock(edge, depth), 1.1))
   }
 
   covered(shape([edge]), strokes, paint: :wash)
+}
+
+// A line down the side of the hair, which curls in toward its tip.
+fn lock(edge: [Point], depth: F64) -> List<Point> {
+  (tip, corner, side) = (edge[1], edge[2], edge[3])
+  inward = 0.66 + depth * 0.36
+  [
+    at(tip.x + depth * 10.0, tip.y - 4.0),
+    at(corner.x * inward, corner.y - 8.0),
+    at(side.x * inward, side.y),
+  ]
 }
 
 // A strand follows the hairline on one side and the top of the hair on the other.
