@@ -23,3 +23,10 @@ test "only the first answer counts" {
   expect round.give_answer(1) and not round.give_answer(2)
   expect not round.is_won()
 }
+
+// The seats were worked out from the first crowd's measurements with a separate calculator.
+test "the decoys are the five who are most like the subject" {
+  people = assembly(1)
+  expect Round(people, 5, people[5].face, none, 0).lineup.people
+    == [5, 19, 7, 3, 12, 17].map(seat => people[seat])
+}

@@ -47,6 +47,7 @@ test "the ranking goes by how rare a difference is, and not by its size" {
   expect tab.texts(css(".ranking .score"))[..5] == ["2.0×", "2.0×", "1.5×", "1.4×", "1.3×"]
   expect tab.attribute(css(".ranking li:nth-child(2) .subject"), "cx") == "40"
   expect tab.count(css(".ranking li:nth-child(2) .member")) == 24
+  expect tab.attribute(css(".ranking li:nth-child(2) .member:first-child"), "cx") == "161.4"
 }
 
 test "a new subject gets a new guess, but choosing the same one again keeps it" {

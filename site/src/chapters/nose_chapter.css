@@ -37,5 +37,5 @@ li > :global(.portrait) { grid-row: span 2 }
   h3 { font-size: 0.68rem; letter-spacing: 0.04em }
   li { grid-template-columns: 1.7rem minmax(0, 1fr) auto; gap: 0.15rem; font-size: 0.75rem }
   .others { grid-template-columns: repeat(3, minmax(0, 1fr)) }
-  .others > :global(:nth-child(n + 4)) { display: none }
+  .others > :nth-child(n + 4) { display: none }
 }

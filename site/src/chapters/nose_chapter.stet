@@ -72,7 +72,7 @@ view Trial(id: HtmlName, title: Str, drawings: [Face]) {
     </div>
     <div class="others">
       for step in 1..=5 {
-        <Portrait face={drawings[(desk.seat + step) % crowd_size]}/>
+        <div><Portrait face={drawings[(desk.seat + step) % crowd_size]}/></div>
       }
     </div>
     <p class="tally">

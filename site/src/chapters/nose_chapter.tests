@@ -1,8 +1,10 @@
 // The figures here were worked out from the first crowd's measurements with a separate calculator.
 import test_tabs { css, open_tab }
 import ../caricature { exaggerate, with_stock_nose }
+import ../cast { assembly, faces_of, gather }
 import ../crowd { average_of }
 import ../reading { easel, first_crowd, shows }
+import ../witness { Witness }
 
 with test_tabs
 
@@ -30,4 +32,16 @@ test "pushed hard, the caricature keeps its likeness and the stock nose loses it
   expect tab.texts(css("#stock-nose .name")) == ["Judge Crayon", "Judge Stencil", "Minister Easel"]
   expect tab.texts(css("#stock-nose .percent")) == ["32%", "30%", "6%"]
   expect tab.texts(css("#nose .tally b")) == ["24 of 24", "12 of 24"]
+}
+
+test "the witness and the row of others are from the current crowd" {
+  tab = open_tab("/")
+  tab.type("Compare with", "the budget committee")
+  tab.type("How hard to push", "150")
+  committee = gather(1, :budget_committee, assembly(1), 5)
+  suspects = Witness(faces_of(committee)).suspects(with_stock_nose(easel(), 150))
+  expect tab.texts(css("#stock-nose .name"))[..2]
+    == suspects[..2].map(it => committee[it.seat].name)
+  expect tab.texts(css("#own-differences .tally b")) == ["24 of 24"]
+  expect shows(tab, "#stock-nose .others > :first-child", with_stock_nose(committee[6].face, 150))
 }

@@ -62,3 +62,11 @@ test "the map's ring follows the drawing" {
 
   expect tab.texts(css(".map text"))[..2] == ["long hair →", "narrow face →"]
 }
+
+test "each stop previews the face that it leads to" {
+  tab = open_tab("/")
+  for place, amount in [-200, -100, 0, 100, 200] {
+    preview = exaggerate(easel(), average_of(first_crowd()), amount)
+    expect shows(tab, ".stops button:nth-child({place + 1})", preview)
+  }
+}
