@@ -17,7 +17,7 @@ table extremes(feature: Feature) -> (Str, Str) {
   :nose_length => ("short nose", "long nose")
   :nose_width  => ("narrow nose", "wide nose")
   :mouth_width => ("small mouth", "wide mouth")
-  :smile       => ("glummer mouth", "happier mouth")
+  :smile       => ("glummer look", "happier look")
   :jaw_width   => ("narrow jaw", "broad jaw")
   :chin_length => ("short chin", "long chin")
 }

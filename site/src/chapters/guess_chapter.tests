@@ -31,7 +31,7 @@ test "a guess needs three features, and is marked against the ranking" {
   expect tab.texts(css("#verdict"))
     == ["What stands out: long hair, narrow face and wide mouth. You found 1 of the three."]
   expect tab.texts(css(".phrase:has(+ .guessed)"))
-    == ["long hair", "happier mouth", "ordinary ear size"]
+    == ["long hair", "happier look", "ordinary ear size"]
   expect tab.is_focused(css("#verdict"))
 }
 

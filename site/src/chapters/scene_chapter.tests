@@ -15,7 +15,7 @@ test "each card caricatures the same face against its own crowd" {
 
   expect tab.texts(css("#scene-assembly .phrase"))
     == ["1. long hair", "2. narrow face", "3. wide mouth"]
-  expect tab.has_text(css("#scene-budget_committee"), "happier mouth")
+  expect tab.has_text(css("#scene-budget_committee"), "happier look")
   expect not tab.has_text(css("#scene-lookalikes"), "long hair")
 }
 

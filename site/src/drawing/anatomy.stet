@@ -109,15 +109,18 @@ pub fn Anatomy.hair_x(self) -> F64 { @cheek_x + 5.0 + (@hair_end_y - temple_y) *
 pub fn Anatomy.hair(self) -> List<Point> {
   dome_y = @hair_top_y * 0.5
   puff = (@hairline_y - @hair_top_y) * 0.3 - 5.0
+
+  // Short hair has no room to swell at the sides without making a corner.
+  side_puff = puff * min(1.0, (@hair_end_y - dome_y) / 70.0)
   symmetric([
     at(@hair_x() * 0.45, min(@hair_end_y, @chin_y - 14.0)),
     at(@hair_x() * 0.66, @hair_end_y + 12.0),
     at(@hair_x() - 3.0, @hair_end_y + 4.0),
     at(
-      (@hair_x() + @cheek_x + puff) / 2.0 + (@hair_end_y - dome_y) * 0.05,
+      (@hair_x() + @cheek_x + side_puff) / 2.0 + (@hair_end_y - dome_y) * 0.05,
       (@hair_end_y + dome_y) / 2.0,
     ),
-    at(@cheek_x + 2.0 + puff, dome_y),
+    at(@cheek_x + side_puff, dome_y),
     at(@cheek_x * 0.62 + puff, @hair_top_y * 0.87),
     at(0.0, @hair_top_y),
   ])
