@@ -1,8 +1,9 @@
 import test_tabs { BrowserTab, css, open_tab, wait }
 import ../caricature { exaggerate, with_stock_nose }
-import ../cast { assembly, gather }
+import ../cast { Scene, assembly, faces_of, gather }
 import ../crowd { average_of, rank }
-import ../face { Face }
+import ../face { Face, Person }
+import ../model
 import ../reading { easel, first_crowd, shows }
 
 with test_tabs
@@ -12,6 +13,12 @@ const unhurried = "No hurry: leave the sketch face up"
 // The numbers, from 1, under which this face stands.
 fn numbers_of(tab: BrowserTab, face: Face) -> List<Int> {
   [1, 2, 3, 4, 5, 6].filter(number => shows(tab, ".wall button:nth-child({number})", face))
+}
+
+// How many of these people have a placard, once the round is over.
+fn count_named(tab: BrowserTab, people: [Person]) -> Int {
+  names = tab.texts(css(".wall .placard"))
+  people.count(person => names.has(person.name))
 }
 
 fn message(tab: BrowserTab) -> Text { tab.texts(css("#lineup-message"))[0] }
@@ -45,34 +52,66 @@ test "a wrong answer shows who it was, and can't be changed" {
   expect tab.texts(css(".culprit")) == ["Minister Easel"] and tab.is_disabled(css(".culprit"))
 }
 
-fn sketch_for(turn: Int, face: Face) -> Face {
-  average = average_of(first_crowd())
+fn sketch_for(turn: Int, face: Face, crowd: [Face]) -> Face {
   match turn % 4 {
-    0 => exaggerate(face, average, 120)
+    0 => model.stretched(face, crowd, 120)
     1 => with_stock_nose(face, 200)
-    2 => exaggerate(face, average, 120, chosen: rank(face, first_crowd())[..3])
+    2 => model.stretched(face, crowd, 120, chosen: model.ranking(face, crowd)[..3])
     else => face
   }
 }
 
-test "strangers are drawn in each style by turns, and scored by style" {
+test "strangers from the current crowd are drawn in each style by turns, and scored by style" {
+  set_time_limit(120s)
+  scene = Scene.all[each(0..4)]
+  people = gather(1, scene, assembly(1), 5)
+  crowd = faces_of(people)
   tab = open_tab("/")
+  tab.type("Compare with", scene.label)
   tab.click(unhurried)
-  var places = Set<Int>()
+  var places = Set<Int>(), previous = easel()
   for turn, should_win in [true, false, true, false, true, true] {
     tab.click("Try a stranger")
-    [stranger] = first_crowd().filter(face => shows(tab, ".sketch", sketch_for(turn, face))) else {
+    [stranger] = people.filter(it => shows(tab, ".sketch", sketch_for(turn, it.face, crowd))) else {
       panic("the sketch isn't of one member")
     }
 
-    [number] = numbers_of(tab, stranger) else panic("the stranger isn't there exactly once")
-    expect stranger != easel()
+    [number] = numbers_of(tab, stranger.face) else panic("the stranger isn't there exactly once")
+    expect stranger.face != easel() and stranger.face != previous
+    previous = stranger.face
     places.add(number)
     tab.click("No. {if should_win { number } else { number % 6 + 1 }}")
+    expect message(tab).starts_with(if should_win { "Yes" } else { "No" })
+    expect tab.texts(css(".culprit")) == [stranger.name]
+    expect count_named(tab, people) == 6
   }
 
   expect tab.texts(css(".scores dd")) == ["2 of 2", "1 of 2", "1 of 1", "0 of 1"]
   expect places.size > 1
+}
+
+test "the reader's own sketch and its lineup are of their subject, in the current crowd" {
+  scene = Scene.all[each(0..4)]
+  people = gather(1, scene, assembly(1), 10)
+  tab = open_tab("/")
+  tab.click("Mayor Doodle")
+  tab.type("Compare with", scene.label)
+  tab.click(unhurried)
+  tab.click("Test my sketch")
+  expect shows(tab, ".sketch", sketch_for(2, people[10].face, faces_of(people)))
+  [number] = numbers_of(tab, people[10].face) else panic("the subject isn't there exactly once")
+  tab.click("No. {number}")
+  expect message(tab) == "Yes, it's Mayor Doodle. That was your own sketch."
+  expect count_named(tab, people) == 6
+}
+
+test "a round is dropped with its subject" {
+  tab = open_tab("/")
+  tab.click(unhurried)
+  tab.click("Test my sketch")
+  expect tab.count(css(".wall button")) == 6
+  tab.click(each("Mayor Doodle", "Invent a new crowd"))
+  expect tab.count(css(".wall button")) == 0 and tab.count(css(".sketch svg")) == 0
 }
 
 test "changing the crowd in mid-round drops the round, and the next is from the new crowd" {
