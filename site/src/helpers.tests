@@ -6,3 +6,12 @@ pub fn face_with(changes: [(Feature, Int)]) -> Face {
   for (feature, value) in changes { made.set(feature, value) }
   made
 }
+
+// A Face can't be generated, so a test takes these: how far each feature is through its range.
+pub type Dials = [u8; 16]
+
+pub fn dialed(dials: Dials) -> Face {
+  face_with(Feature.all.map(feature => {
+    (feature, feature.least + (Int(feature.most) - feature.least) * dials[Int(feature)] / 255)
+  }))
+}

@@ -37,6 +37,7 @@ pub fn Anatomy.new(face: Face) -> Anatomy {
   brow_slant = millimeters(face, :brow_slant)
   brow_y = -eye_height - millimeters(face, :brow_height)
   hairline_y = brow_y - millimeters(face, :forehead)
+  hair_top_y = hairline_y - 7.0 - millimeters(face, :hair_height)
   nose_y = millimeters(face, :nose_length)
   mouth_x = millimeters(face, :mouth_width) / 2.0
   mouth_y = nose_y + 16.0
@@ -48,12 +49,13 @@ pub fn Anatomy.new(face: Face) -> Anatomy {
     brow_y,
     brow_slant,
     hairline_y,
+    hair_top_y,
     nose_y,
     mouth_x,
     mouth_y,
     brow_weight: millimeters(face, :brow_weight),
-    hair_top_y: hairline_y - 7.0 - millimeters(face, :hair_height),
-    hair_end_y: temple_y + millimeters(face, :hair_length),
+    // On a very low crown, hair that ended at the temple would turn inside out and stick up.
+    hair_end_y: max(temple_y + millimeters(face, :hair_length), hair_top_y * 0.5),
     ear_size: millimeters(face, :ear_size),
     nose_x: millimeters(face, :nose_width) / 2.0,
     smile: millimeters(face, :smile),

@@ -1,5 +1,6 @@
 import ../face { Feature }
-import ../helpers { face_with }
+import ../helpers { Dials, dialed, face_with }
+import ./ruler { Ink, distance, lines_in }
 
 test "every feature shows in the ink and in the tracing" {
   feature = Feature.all[each(0..16)]
@@ -21,5 +22,86 @@ test "even a face at its limits can be drawn, and stays on its paper" (
   parts = Anatomy(extreme)
   for point in parts.outline() + parts.hair() + parts.ear() + parts.brow() {
     expect box[0] < point.x < box[0] + box[2] and box[1] < point.y < box[1] + box[3]
+  }
+}
+
+// How many millimeters the ink moves for each one that's measured.
+table scale(feature: Feature) -> F64 {
+  :brow_slant                 => 1.7
+  :smile                      => 1.3
+  :nose_width                 => 0.975
+  :face_width or :brow_weight => 0.95
+  else                        => 1.0
+}
+
+// The outline keeps 2 mm clear of each eye, and 5 mm clear of each corner of the mouth. Hair hangs
+// from 22 mm above the eyes, but comes at least halfway down to them from the crown.
+fn to_be_inked(face: Face, ink: Ink, feature: Feature) -> Int {
+  match feature {
+    :face_width => max(face.of(feature), face.of(:eye_gap) + 2 * face.of(:eye_size) + 40)
+    :jaw_width => max(face.of(feature), face.of(:mouth_width) + 100)
+    :hair_length => max(face.of(feature), 220 + (ink.hair.top() * 5.0).round().to_int_clamped())
+    else => face.of(feature)
+  }
+}
+
+fn expect_to_scale(face: Face) {
+  (ink, usual) = (Ink(face), Ink(Face.usual()))
+  for feature in Feature.all {
+    wanted = scale(feature) * F64(to_be_inked(face, ink, feature) - feature.usual) / 10.0
+
+    // Paths are rounded to a tenth, and the steepest slant moves a brow's middle by 0.43 mm.
+    slack = if feature is :forehead | :brow_height { 0.7 } else { 0.3 }
+    expect (ink.measure(feature) - usual.measure(feature) - wanted).abs() <= slack
+  }
+}
+
+test "each feature is inked to scale at both of its limits, and changes no other" {
+  expect_to_scale(face_with([(Feature.all[each(0..16)], each(-9999, 9999))]))
+}
+
+test "every feature is inked to scale, whatever the others are" (dials: Dials) {
+  expect_to_scale(dialed(dials))
+}
+
+test "the shortest hair doesn't stick up above the lowest crown" {
+  smallest = face_with(Feature.all.map(feature => (feature, -9999)))
+  hair = Ink(smallest).hair
+  expect hair.top() == hair.spine[6].y
+  expect_to_scale(smallest)
+}
+
+test "a larger ear stands further out, and a larger eye opens wider" {
+  small = Ink(face_with([(:ear_size, 340), (:eye_size, 200)]))
+  large = Ink(face_with([(:ear_size, 460), (:eye_size, 260)]))
+  expect large.ears[0].right() > small.ears[0].right() + 3.0
+  expect large.upper_lids[0].top() < small.upper_lids[0].top() - 1.0
+  expect large.lower_lids[0].bottom() > small.lower_lids[0].bottom() + 1.0
+}
+
+fn are_together(a: [Point], b: [Point]) -> Bool {
+  a.size == b.size and List.filled_by(a.size, i => distance(a[i], b[i])).all(gap => gap < 0.2)
+}
+
+test "the left of a face mirrors its right" (dials: Dials) {
+  ink = Ink(dialed(dials))
+  for pair in [ink.ears, ink.brows, ink.upper_lids, ink.lower_lids] {
+    expect are_together(pair[0].spine.map(point => at(-point.x, point.y)), pair[1].spine)
+    expect (pair[0].weight - pair[1].weight).abs() < 0.2
+  }
+}
+
+test "the tracing of a face lies on its ink" (dials: Dials) {
+  ink = Ink(dialed(dials))
+  traced = lines_in(tracing(dialed(dials)))
+  strokes = [ink.outline, ink.hair, ink.nose, ink.lips].list() + ink.fringes + ink.ears + ink.brows
+  expect traced.size == strokes.size + 2
+  for stroke in strokes {
+    expect traced.any(points => are_together(points, stroke.spine))
+  }
+
+  for lid in ink.upper_lids {
+    corners = [at(lid.left(), 0.0), at(lid.right(), 0.0), at(lid.left(), 0.0)]
+    expect traced.any(points => are_together(points, corners))
   }
 }

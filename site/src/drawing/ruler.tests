@@ -1,0 +1,100 @@
+// Measures a portrait from its SVG paths alone, as a reader with a ruler might. It mustn't use
+// Anatomy, whose mistakes it's there to catch.
+import ../face { Face, Feature }
+import ./pen { Point, at }
+import ./sketch
+
+// The points that each part of a path passes through. A command's last two numbers are its end.
+pub fn lines_in(path: Str) -> List<List<Point>> {
+  var lines = List<List<Point>>()
+  for part in path.split('M').list()[1..] {
+    commands = part.replace("Z", "").replace("L", "C").replace("A", "C").split('C').list()
+    lines.push(commands.map(command => {
+      [x, y] = command.words().list().last_items(2).filter_map(word => word.to_float()) else {
+        panic("a command doesn't end at a point")
+      }
+
+      at(x, y)
+    }))
+  }
+
+  lines
+}
+
+pub fn distance(a: Point, b: Point) -> F64 { (a.x - b.x).hypot(a.y - b.y) }
+
+// A brush stroke goes out along one edge and back along the other. `spine` runs between them.
+pub data Stroke { spine: List<Point>, weight: F64 }
+
+fn strokes_in(path: Str) -> List<Stroke> {
+  lines_in(path).map(edge => {
+    pairs = List.filled_by(edge.size / 2, i => (edge[i], edge[edge.size - 1 - i]))
+    Stroke {
+      spine: pairs.map(((a, b)) => at((a.x + b.x) / 2.0, (a.y + b.y) / 2.0)),
+      weight: greatest(pairs.map(((a, b)) => distance(a, b))),
+    }
+  })
+}
+
+fn greatest(lengths: [F64]) -> F64 { lengths.max() else panic("there's nothing to measure") }
+
+pub fn Stroke.left(self) -> F64 { -greatest(@spine.map(point => -point.x)) }
+
+pub fn Stroke.right(self) -> F64 { greatest(@spine.map(point => point.x)) }
+
+pub fn Stroke.top(self) -> F64 { -greatest(@spine.map(point => -point.y)) }
+
+pub fn Stroke.bottom(self) -> F64 { greatest(@spine.map(point => point.y)) }
+
+// Of each pair, the one on the right of the picture comes first.
+pub data Ink {
+  hair: Stroke,
+  ears: List<Stroke>,
+  outline: Stroke,
+  fringes: List<Stroke>,
+  lips: Stroke,
+  upper_lids: List<Stroke>,
+  lower_lids: List<Stroke>,
+  brows: List<Stroke>,
+  nose: Stroke,
+}
+
+pub fn Ink.new(face: Face) -> Ink {
+  inked = sketch.layers(face).filter(layer => layer.paint == :ink).map(it => strokes_in(it.path))
+  [_jacket, hair, _neck, ears, head, eyes, nose] = inked else panic("the layers have changed")
+  Ink {
+    hair: hair[0],
+    ears: ears[..2].list(),
+    outline: head[0],
+    fringes: head[1..3].list(),
+    lips: head[3],
+    upper_lids: eyes[..2].list(),
+    lower_lids: eyes[2..4].list(),
+    brows: eyes[4..6].list(),
+    nose: nose[0],
+  }
+}
+
+// In millimeters, with y downward.
+pub fn Ink.measure(self, feature: Feature) -> F64 {
+  (brow, lid, lips) = (@brows[0].spine, @upper_lids[0], @lips.spine)
+  (brow_y, parting_y) = ((brow[1].y + brow[2].y) / 2.0, @fringes[0].top())
+  match feature {
+    :hair_height => parting_y - @hair.top()
+    :hair_length => @hair.bottom()
+    :forehead => brow_y - parting_y
+    :brow_height => lid.top() - brow_y
+    :brow_slant => brow[3].y - brow[0].y  // How far the inner end is above the outer.
+    :brow_weight => @brows[0].weight
+    :eye_size => lid.right() - lid.left()
+    :eye_gap => lid.left() - @upper_lids[1].right()
+    :ear_size => @ears[0].bottom() - @ears[0].top()
+    :face_width => @outline.spine[0].x - @outline.spine[8].x
+    :nose_length => @nose.bottom() - lid.bottom()
+    :nose_width => @nose.spine[2].x - @nose.left()
+    :mouth_width => @lips.right() - @lips.left()
+    :smile => lips[2].y - lips[0].y  // How far the corners are above the middle.
+    :jaw_width => @outline.spine[2].x - @outline.spine[6].x
+    :chin_length => @outline.bottom() - @nose.bottom()
+  }
+}
