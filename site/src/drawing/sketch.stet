@@ -167,8 +167,12 @@ const margin = 6.0
 // Faces are all drawn to one scale with their eyes level, unless that would run one off its paper.
 pub fn view_box(face: Face) -> Text {
   parts = Anatomy(face)
-  reach = (parts.ear() + parts.hair() + parts.outline()).map(point => point.x).max() else 0.0
-  (highest, lowest) = (parts.hair_top_y - margin, parts.hem_y() + margin)
+  edges = parts.ear() + parts.brow() + parts.hair() + parts.outline()
+  reach = edges.map(point => point.x).max() else 0.0
+
+  // A large ear or a steep brow can be higher than a low crown.
+  peak = edges.map(point => point.y).min() else 0.0
+  (highest, lowest) = (peak - margin, parts.hem_y() + margin)
   zoom = max(1.0, max(2.0 * (reach + margin) / paper_width, (lowest - highest) / paper_height))
   (width, height) = (paper_width * zoom, paper_height * zoom)
   top = min(highest, max(paper_top * zoom, lowest - height))

@@ -25,6 +25,24 @@ test "even a face at its limits can be drawn, and stays on its paper" (
   }
 }
 
+fn expect_on_paper(face: Face) {
+  [left, top, width, height] = view_box(face).words().list().filter_map(it => it.to_float()) else {
+    panic("a view box has four numbers")
+  }
+
+  for point in layers(face).flat_map(layer => lines_in(layer.path).flat_map(points => points)) {
+    expect left < point.x < left + width and top < point.y < top + height
+  }
+}
+
+test "large ears aren't cropped when they're above the crown of a long face" {
+  low = [Feature.brow_height, :forehead, :hair_height].map(feature => (feature, -9999))
+  long = [Feature.nose_length, :chin_length, :ear_size].map(feature => (feature, 9999))
+  expect_on_paper(face_with(low + long))
+}
+
+test "all of a face's ink is on its paper" (dials: Dials) { expect_on_paper(dialed(dials)) }
+
 // How many millimeters the ink moves for each one that's measured.
 table scale(feature: Feature) -> F64 {
   :brow_slant                 => 1.7
