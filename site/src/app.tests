@@ -1,6 +1,7 @@
 import test_tabs { css, open_tab, wait }
 import ./caricature { exaggerate }
 import ./crowd { average_of }
+import ./drawing/sketch
 import ./reading { easel, first_crowd, shows }
 
 with test_tabs
@@ -12,6 +13,18 @@ test "the opening runs from the opposite face to the caricature" {
   expect shows(tab, "#opening figure:nth-child(2)", average)
   expect shows(tab, "#opening figure:nth-child(3)", easel())
   expect shows(tab, "#opening figure:nth-child(4)", exaggerate(easel(), average, 120))
+}
+
+test "a portrait has its paints and its paper" {
+  tab = open_tab("/")
+  portrait = "#opening .star .portrait"
+  drawn = exaggerate(easel(), average_of(first_crowd()), 120)
+  expect tab.attribute(css(portrait), "viewBox") == sketch.view_box(drawn)
+  expect tab.count(css("{portrait} > path")) == sketch.layers(drawn).size
+  for index, layer in sketch.layers(drawn) {
+    expect tab.attribute(css("{portrait} > path:nth-child({index + 1})"), "fill")
+      == layer.paint.color
+  }
 }
 
 test "any member can be the subject, and the next after the last is the first" {

@@ -18,5 +18,6 @@ test "the note and its download have the reader's own sketch" {
   [file] = tab.downloads() else panic("there should be one download")
   picture = file.text()
   expect file.name == "minister-easel.svg" and picture.starts_with("<svg xmlns=")
-  expect sketch.layers(drawn).all(layer => picture.contains(layer.path))
+  paths = sketch.layers(drawn).map(layer => "<path d='{layer.path}' fill='{layer.paint.color}'/>")
+  expect picture.contains(paths.join("")) and picture.contains(sketch.view_box(drawn))
 }
