@@ -1,3 +1,4 @@
+import ../caricature { exaggerate }
 import ../face { Feature }
 import ../helpers { Dials, dialed, face_with }
 import ./ruler { Ink, distance, lines_in }
@@ -87,6 +88,14 @@ test "the shortest hair doesn't stick up above the lowest crown" {
   hair = Ink(smallest).hair
   expect hair.top() == hair.spine[6].y
   expect_to_scale(smallest)
+}
+
+// This is where caricature.never_misleads stops, as README.md says.
+test "a narrow jaw is inked wider when it has to hold a wider mouth" {
+  face = face_with([(:jaw_width, 800), (:mouth_width, 680)])
+  drawn = exaggerate(face, Face.usual(), 120)
+  expect (drawn.of(:jaw_width), drawn.of(:mouth_width)) == (560, 896)
+  expect [face, drawn].map(it => Ink(it).measure(:jaw_width).to_fixed(0)) == ["80", "100"]
 }
 
 test "a larger ear stands further out, and a larger eye opens wider" {
