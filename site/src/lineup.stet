@@ -13,6 +13,8 @@ pub type Lineup { pub readonly subject: Person, pub readonly people: List<Person
 pub fn Lineup.new(subject: Person, candidates: [Person], place: Size) -> Lineup {
   claim result.subject == subject
   claim result.people.size == min(lineup_size, 1 + candidates.count(it => it.face != subject.face))
+  claim result.people[min(place, result.people.size - 1)] == subject
+  claim every person in result.people { person == subject or candidates.has(person) }
 
   var people = candidates.filter(it => it.face != subject.face)
   people.truncate(lineup_size - 1)
@@ -22,6 +24,7 @@ pub fn Lineup.new(subject: Person, candidates: [Person], place: Size) -> Lineup 
 
 pub fn Lineup.is_subject(self, place: Size) -> Bool {
   require place < @people.size
+  claim result == (@people[place] == @subject)
 
   @people[place].face == @subject.face
 }

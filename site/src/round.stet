@@ -2,7 +2,7 @@
 import ./caricature { bold, exaggerate, with_stock_nose }
 import ./cast { Cast, Seat, faces_of }
 import ./crowd { Crowd, average_of, rank }
-import ./face { Face }
+import ./face { Face, Person }
 import ./lineup { Lineup }
 import ./picks { most_picks }
 import ./witness { Witness }
@@ -31,23 +31,66 @@ pub type Round {
   pub readonly lineup: Lineup,
   pub readonly answer: Size? = none,
 }
+  claim if @answer is some(place) { place < @lineup.people.size }
+
+// A round with the reader's own sketch of whoever has `seat`.
+pub fn Round.new(people: Cast, seat: Seat, sketch: Face, place: Size) -> Round {
+  claim result.lineup.subject == people[seat] and is_full_from(result.lineup, people)
+  claim result.sketch == sketch and result.style is none and result.answer is none
+
+  Round { sketch, style: none, lineup: line_up(people, seat, place) }
+}
+
+// The sketch is made here, so that it can't be of one person while the lineup is for another.
+pub fn Round.of_stranger(people: Cast, seat: Seat, style: Style, place: Size) -> Round {
+  claim result.lineup.subject == people[seat] and is_full_from(result.lineup, people)
+  claim result.sketch == style.sketch(result.lineup.subject.face, faces_of(people))
+  claim result.style == style and result.answer is none
+
+  sketch = style.sketch(people[seat].face, faces_of(people))
+  Round { sketch, style, lineup: line_up(people, seat, place) }
+}
+
+// Everyone is from the crowd, and there are six, unless nearly all of it are the subject's twins.
+spec fn is_full_from(lineup: Lineup, people: [Person]) -> Bool {
+  others = people.count(person => person.face != lineup.subject.face)
+  lineup.people.size == min(6, 1 + others) and every person in lineup.people { people.has(person) }
+}
 
 // The decoys are the people whom the witness finds most like the subject.
-pub fn Round.new(people: Cast, seat: Seat, sketch: Face, style: Style?, place: Size) -> Round {
-  claim result.lineup.subject == people[seat]
+fn line_up(people: Cast, seat: Seat, place: Size) -> Lineup {
+  claim result.subject == people[seat] and is_full_from(result, people)
+
+  Lineup(people[seat], by_likeness(people, seat), place)
+}
+
+fn by_likeness(people: Cast, seat: Seat) -> List<Person> {
+  claim is_permutation(result, people)
 
   suspects = Witness(faces_of(people)).suspects(people[seat].face)
-  Round { sketch, style, lineup: Lineup(people[seat], suspects.map(it => people[it.seat]), place) }
+  ordered = suspects.map(it => people[it.seat])
+  spec seats = suspects.map(it => it.seat)
+  prove is_permutation(seats, range_list(0, people.size))
+  proof permutation_map(seats, range_list(0, people.size), it => people[it])
+  prove identical(range_list(0, people.size).map(it => people[it]), people)
+  prove identical(seats.map(it => people[it]), ordered)
+  ordered
 }
 
 // Returns false if the round has already been answered.
 pub fn Round.give_answer(edit self, place: Size) -> Bool {
+  require place < @lineup.people.size
   claim result == (old @answer is none)
   claim @answer == if result { some(place) } else { old @answer }
+  claim identical(self, Round { ..old self, answer: @answer })
 
   if @answer is not none { return false }
   @answer = place
   true
 }
 
-pub fn Round.is_won(self) -> Bool { @answer is some(place) and @lineup.is_subject(place) }
+pub fn Round.is_won(self) -> Bool {
+  claim result == (@answer is some(place) and @lineup.people[place] == @lineup.subject)
+
+  @answer is some(place) and @lineup.is_subject(place)
+}

@@ -8,7 +8,7 @@ test "every round has six different people, and just one right answer" (
   place: u8,
 ) {
   people = gather(seed, scene, assembly(seed), 5)
-  round = Round(people, seat, people[seat].face, none, place % 6)
+  round = Round(people, seat, people[seat].face, place % 6)
   expect Set.of(round.lineup.people.map(person => person.name)).size == lineup_size
   for answer in 0..lineup_size {
     var attempt = copy round
@@ -19,7 +19,7 @@ test "every round has six different people, and just one right answer" (
 
 test "only the first answer counts" {
   people = assembly(1)
-  var round = Round(people, 0, people[0].face, none, 2)
+  var round = Round(people, 0, people[0].face, 2)
   expect round.give_answer(1) and not round.give_answer(2)
   expect not round.is_won()
 }
@@ -27,6 +27,20 @@ test "only the first answer counts" {
 // The seats were worked out from the first crowd's measurements with a separate calculator.
 test "the decoys are the five who are most like the subject" {
   people = assembly(1)
-  expect Round(people, 5, people[5].face, none, 0).lineup.people
+  expect Round(people, 5, people[5].face, 0).lineup.people
     == [5, 19, 7, 3, 12, 17].map(seat => people[seat])
+}
+
+test "a stranger's sketch is of the lineup's subject" (seed: Int, scene: Scene, seat: Seat) {
+  people = gather(seed, scene, assembly(seed), 5)
+  round = Round.of_stranger(people, seat, :portrait, 3)
+  expect round.lineup.people.size == 6 and round.lineup.people[3].face == round.sketch
+}
+
+test "twins are passed over while there's anyone else to stand in" {
+  others = each(0, 4, 5, 23)
+  var people = assembly(1)
+  for seat in others + 1..24 { people[seat].face = people[0].face }
+  lineup = Round(people, 0, people[0].face, 5).lineup
+  expect lineup.people.size == min(6, others + 1) and lineup.people.last() == people[0]
 }

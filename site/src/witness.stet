@@ -9,6 +9,8 @@ pub type Witness { average: Face, spreads: List<F64>, memories: List<List<F64>> 
 pub data Suspect { key seat: Int, likeness: F64 }
 
 pub fn Witness.new(crowd: Crowd) -> Witness {
+  claim result.memories.size == crowd.size
+
   var witness = Witness {
     average: average_of(crowd),
     spreads: Feature.all.map(feature => spread(crowd, feature)),
@@ -38,6 +40,8 @@ fn dot(a: [F64], b: [F64]) -> F64 {
 
 // The whole crowd, starting with whoever the drawing is most like.
 pub fn Witness.suspects(self, drawing: Face) -> List<Suspect> {
+  claim is_permutation(result.map(it => it.seat), range_list(0, @memories.size))
+
   seen = @direction(drawing)
   var suspects =
     List.filled_by(@memories.size, seat => Suspect { seat, likeness: dot(seen, @memories[seat]) })

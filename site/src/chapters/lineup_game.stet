@@ -23,15 +23,14 @@ pub view LineupGame(style: Style, is_unhurried: Bool, on.finish: Round) {
   }
 
   fn line_up_subject() {
-    start(Round(desk.people, desk.seat, desk.quick_sketch, none, Random.below(lineup_size)))
+    start(Round(desk.people, desk.seat, desk.quick_sketch, Random.below(lineup_size)))
   }
 
   fn line_up_stranger() {
     seats = List.filled_by(crowd_size, seat => Seat(seat))
     strangers = seats.filter(seat => seat != desk.seat and seat != @last_stranger)
     @last_stranger = strangers[Random.below(strangers.size)]
-    sketch = style.sketch(desk.faces[@last_stranger], desk.faces)
-    start(Round(desk.people, @last_stranger, sketch, style, Random.below(lineup_size)))
+    start(Round.of_stranger(desk.people, @last_stranger, style, Random.below(lineup_size)))
   }
 
   fn answer(place: Size) {
