@@ -25,7 +25,7 @@ table habit(scene: Scene, feature: Feature) -> Int {
   _                 | _            => 0
 }
 
-// A crowd may share a mood or a hairdresser, but never a build of face.
+// A habit may be a mood or a hairdresser, but never a build of face.
 claim every scene: Scene {
   every feature: Feature {
     habit(scene, feature) == 0 or feature is :smile | :brow_slant | :brow_height | :hair_height
@@ -43,32 +43,87 @@ const surnames: List<Text> = [
 
 pub fn faces_of(cast: Cast) -> Crowd { cast.map(person => person.face) }
 
-pub fn assembly(seed: Int) -> Cast { invent(seed, :assembly, Face.usual()) }
+// The dice reach 2.6 scatters to either side, to the nearest tenth of a millimeter. That leaves no
+// slack, so a crowd that leaned even slightly could roll a face outside this.
+spec fn is_rolled_around(center: Int, value: Int, feature: Feature) -> Bool {
+  10 * (value - center).abs() <= 26 * feature.scatter + 5
+}
+
+pub fn assembly(seed: Int) -> Cast {
+  claim every person in result {
+    every feature: Feature {
+      is_rolled_around(feature.usual, person.face.of(feature), feature)
+    }
+  }
+
+  invent(seed, :assembly, Face.usual())
+}
 
 // The crowd in a scene. Whoever has `seat` in the Assembly has it here too, with the same face.
 pub fn gather(seed: Int, scene: Scene, members: Cast, seat: Seat) -> Cast {
   claim result[seat] == members[seat]
+  claim if scene == :assembly { result == members }
+
+  // A crowd at work may share a mood or a hairdresser, but never a build of face.
+  claim if scene is :campaign_team | :budget_committee {
+    every other, person in result {
+      every feature: Feature {
+        other == seat
+          or feature is :smile | :brow_slant | :brow_height | :hair_height
+          or is_rolled_around(feature.usual, person.face.of(feature), feature)
+      }
+    }
+  }
+
+  // Lookalikes share the subject's top three features, and nothing else.
+  spec subject = members[seat].face
+  spec copied = rank(subject, faces_of(members))[..3]
+  claim if scene == :lookalikes {
+    every other, person in result {
+      every feature: Feature {
+        center = if copied.has(feature) { subject.of(feature) } else { feature.usual }
+        other == seat or is_rolled_around(center, person.face.of(feature), feature)
+      }
+    }
+  }
 
   if scene == :assembly { return members }
-  var cast = invent(seed, scene, typical_face(scene, members, seat))
+  face = members[seat].face
+  mimicked = if scene == :lookalikes { rank(face, faces_of(members))[..3].list() } else { [] }
+  var cast = invent(seed, scene, typical_face(scene, face, mimicked))
   cast[seat] = members[seat]
   cast
 }
 
-fn typical_face(scene: Scene, members: Cast, seat: Seat) -> Face {
+fn typical_face(scene: Scene, subject: Face, copied: [Feature]) -> Face {
+  claim every feature: Feature {
+    result.of(feature)
+      == if copied.has(feature) {
+        Int(subject.of(feature))
+      } else {
+        feature.usual + habit(scene, feature)
+      }
+  }
+
   var typical = Face.usual()
-  for feature in Feature.all { typical.set(feature, feature.usual + habit(scene, feature)) }
-  if scene == :lookalikes {
-    subject = members[seat].face
-    for feature in rank(subject, faces_of(members))[..3] {
-      typical.set(feature, subject.of(feature))
-    }
+  for feature in Feature.all {
+    own = Int(subject.of(feature))
+    typical.set(
+      feature,
+      if copied.has(feature) { own } else { feature.usual + habit(scene, feature) },
+    )
   }
 
   typical
 }
 
 fn invent(seed: Int, scene: Scene, typical: Face) -> Cast {
+  claim every person in result {
+    every feature: Feature {
+      is_rolled_around(typical.of(feature), person.face.of(feature), feature)
+    }
+  }
+
   var names = surnames, name_dice = random.new(seed)
   name_dice.shuffle(edit names)
 
@@ -79,18 +134,25 @@ fn invent(seed: Int, scene: Scene, typical: Face) -> Cast {
   })
 }
 
-// The bell curve's far tails are cut off, to leave room for exaggeration.
-const wildest_roll = 2.6
-
 fn invent_face(edit dice: random.Rng, typical: Face) -> Face {
+  claim every feature: Feature {
+    is_rolled_around(typical.of(feature), result.of(feature), feature)
+  }
+
   var invented = typical
   for feature in Feature.all {
-    roll = dice.normal().clamp(-wildest_roll, wildest_roll)
-    invented.set(
-      feature,
-      typical.of(feature) + (roll * F64(feature.scatter)).round().to_int_clamped(),
-    )
+    invented.set(feature, typical.of(feature) + roll(edit dice, feature))
   }
 
   invented
+}
+
+const wildest_roll_percent = 260
+
+fn roll(edit dice: random.Rng, feature: Feature) -> Int {
+  claim is_rolled_around(0, result, feature)
+
+  // The bell curve's far tails are cut off, to leave room for exaggeration.
+  reach = (wildest_roll_percent * feature.scatter + 50) / 100
+  (dice.normal() * F64(feature.scatter)).round().to_int_clamped(-reach, reach)
 }
