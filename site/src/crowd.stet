@@ -27,19 +27,32 @@ pub fn average_of(crowd: Crowd) -> Face {
   average
 }
 
+// The claims' own version of a distance from the mean, squared, which shares nothing with the code.
+// It's scaled by the square of the crowd's size, which cancels in `unusualness`.
+spec fn square_from_mean(face: Face, crowd: [Face], feature: Feature) -> Int {
+  gap = crowd.size * face.of(feature) - crowd.sum(other => Int(other.of(feature)))
+  gap * gap
+}
+
+// Two measures are at most 2,200 apart.
+const widest_offset = crowd_size * 2200
+
+type Offset = Int where -widest_offset <= it <= widest_offset
+
 // A face's distance from the exact mean, times the size of the crowd so that it stays whole.
-fn offset(face: Face, crowd: Crowd, feature: Feature) -> Int {
+fn offset(face: Face, crowd: Crowd, feature: Feature) -> Offset {
   claim result == crowd.size * face.of(feature) - crowd.sum(other => Int(other.of(feature)))
 
   crowd.size * face.of(feature) - total(crowd, feature)
 }
 
-fn squared(number: Int) -> Int { number * number }
+fn squared(number: Offset) -> u32 { u32(Int(number) * number) }
 
 fn squared_offsets(crowd: Crowd, feature: Feature) -> Int {
   claim result >= 0
+  claim result == crowd.sum(face => square_from_mean(face, crowd, feature))
 
-  crowd.sum(face => squared(offset(face, crowd, feature)))
+  crowd.sum(face => Int(squared(offset(face, crowd, feature))))
 }
 
 // The standard deviation: how far the crowd's members typically are from its average.
@@ -52,17 +65,19 @@ const million = 1_000_000
 // The square of how many standard deviations a feature is from the mean, in millionths. Where the
 // whole crowd is alike, the page's subject is too, being one of them, and so scores nothing.
 pub fn unusualness(face: Face, crowd: Crowd, feature: Feature) -> Int {
-  spec own = crowd.size * squared(offset(face, crowd, feature)) * million
-  spec everyones = squared_offsets(crowd, feature)
+  spec own = crowd.size * square_from_mean(face, crowd, feature) * 1_000_000
+  spec everyones = crowd.sum(member => square_from_mean(member, crowd, feature))
   claim if everyones > 0 {
     result * everyones <= own < (result + 1) * everyones
   } else {
     result == 0
   }
 
+  claim never panics
+
   variation = squared_offsets(crowd, feature)
   if variation == 0 { return 0 }
-  crowd.size * squared(offset(face, crowd, feature)) * million / variation
+  crowd.size * Int(squared(offset(face, crowd, feature))) * million / variation
 }
 
 // Features that are equally unusual stay in their order from hair to chin.
@@ -74,7 +89,30 @@ pub fn rank(face: Face, crowd: Crowd) -> List<Feature> {
     }
   }
 
-  Feature.all.sorted_by(feature => -unusualness(face, crowd, feature))
+  claim every later in 0..result.size {
+    every earlier in 0..later {
+      unusualness(face, crowd, result[earlier]) > unusualness(face, crowd, result[later])
+        or Int(result[earlier]) < Int(result[later])
+    }
+  }
+
+  scores = Feature.all.map(feature => unusualness(face, crowd, feature))
+  prove every feature: Feature { scores[Int(feature)] == unusualness(face, crowd, feature) }
+  highest_first(scores)
+}
+
+// The sort is apart from the sums, which would make its proof slow.
+fn highest_first(scores: [Int]) -> List<Feature> {
+  require scores.size == Feature.all.size
+  claim is_permutation(result, Feature.all)
+  claim every later in 0..result.size {
+    every earlier in 0..later {
+      (first, second) = (Int(result[earlier]), Int(result[later]))
+      scores[first] > scores[second] or (scores[first] == scores[second] and first < second)
+    }
+  }
+
+  Feature.all.sorted_by(feature => -scores[Int(feature)])
 }
 
 // Standard deviations above the mean, or below it if negative.
