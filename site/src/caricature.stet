@@ -44,6 +44,8 @@ pub proof fn no_exaggeration_changes_nothing(face: Face, center: Face, chosen: [
   claim every feature: Feature {
     exaggerate(face, center, 0, chosen).of(feature) == face.of(feature)
   }
+
+  claim exaggerate(face, center, 0, chosen) == face
 }
 
 pub proof fn passes_through_the_average(face: Face, center: Face, feature: Feature) {
@@ -64,6 +66,21 @@ pub proof fn never_misleads(
   spec drawn = exaggerate(face, center, push, chosen).of(feature)
   claim if face.of(feature) >= center.of(feature) { drawn >= face.of(feature) }
   claim if face.of(feature) <= center.of(feature) { drawn <= face.of(feature) }
+}
+
+// Dragging the slider to the right never takes a feature back the way it came.
+pub proof fn never_turns_back(
+  face: Face,
+  center: Face,
+  less: Amount,
+  more: Amount,
+  feature: Feature,
+) {
+  require less <= more
+
+  spec before = exaggerate(face, center, less).of(feature)
+  spec after = exaggerate(face, center, more).of(feature)
+  claim if face.of(feature) >= center.of(feature) { after >= before } else { after <= before }
 }
 
 const stock_nose_length: Measure = 720

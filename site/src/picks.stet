@@ -23,6 +23,14 @@ pub fn Picks.is_full(self) -> Bool { @features.size == most_picks }
 pub fn Picks.toggle(edit self, feature: Feature) {
   claim @features.has(feature) == not (old @features).has(feature)
 
+  // No other pick comes or goes, except the oldest when there's no room.
+  spec before = old @features
+  spec is_crowded = before.size == most_picks and not before.has(feature)
+  claim every other: Feature {
+    other == feature
+      or @features.has(other) == (before.has(other) and not (is_crowded and other == before[0]))
+  }
+
   if @features.find(feature) is some(place) {
     @features.remove(place)
     return
