@@ -72,7 +72,6 @@ fn by_likeness(people: Cast, seat: Seat) -> List<Person> {
   spec seats = suspects.map(it => it.seat)
   prove is_permutation(seats, range_list(0, people.size))
   proof permutation_map(seats, range_list(0, people.size), it => people[it])
-  prove identical(range_list(0, people.size).map(it => people[it]), people)
   prove identical(seats.map(it => people[it]), ordered)
   ordered
 }
