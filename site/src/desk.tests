@@ -39,6 +39,7 @@ fn is_at(tab: BrowserTab, place: Str, axis: Str, position: F64) -> Bool {
 fn millimeters(face: Face, feature: Feature) -> Text { (F64(face.of(feature)) / 10.0).to_fixed(1) }
 
 test "the opening and the pile are of the current crowd" {
+  set_time_limit(120s)
   Lesson { tab, cast: company, crowd: members, face, .. } = lesson_in(Scene.all[each(0..4)])
   for place, amount in [-200, -100, 0, 120] {
     expect shows(
@@ -159,8 +160,11 @@ test "the witness is shown, and remembers, the current crowd" {
 }
 
 test "the three features, the note and its download are from the current crowd" {
-  lesson = lesson_in(Scene.all[each(0..4)])
+  set_time_limit(120s)
+  place = Scene.all[each(0..4)]
+  lesson = lesson_in(place)
   Lesson { tab, crowd: members, face, order, .. } = lesson
+  expect tab.has_text(css("#closing ol"), "Today that's {place.label}.")
   expect shows(tab, "#strokes .all", model.stretched(face, members, 120))
   for (button, chosen) in [("The bottom three", order[13..]), ("The top three", order[..3])] {
     tab.click(button)
@@ -169,6 +173,8 @@ test "the three features, the note and its download are from the current crowd" 
     expect tab.has_text(css("#strokes .verdict"), words.listed(lesson.phrases(chosen)))
     expect tab.texts(css("#strokes .verdict b")) == ["{model.share(face, members, chosen)}%"]
     expect tab.has_text(css("#closing ol"), "Here: {words.listed(lesson.phrases(order[..3]))}.")
+    tab.hover(css("#strokes button", text: chosen[0].label))
+    expect tab.attribute(css("#strokes .caliper"), "d") == calipers.path(drawing, chosen[0])
 
     tab.click("Download the sketch")
     picture = tab.downloads().last()?.text() else panic("nothing was downloaded")

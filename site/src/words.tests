@@ -4,13 +4,22 @@ import ./helpers { face_with }
 
 // What a reader would call less and more of what the ruler measures.
 const seen: List<(Feature, Text, Text)> = [
-  (:hair_height, "flat", "tall"), (:hair_length, "short", "long"), (:forehead, "low", "high"),
-  (:brow_height, "low", "high"), (:brow_slant, "sterner", "more worried"),
-  (:brow_weight, "fine", "heavy"), (:eye_size, "small", "large"),
-  (:eye_gap, "close-set", "wide-set"), (:ear_size, "small", "large"),
-  (:face_width, "narrow", "wide"), (:nose_length, "short", "long"), (:nose_width, "narrow", "wide"),
-  (:mouth_width, "small", "wide"), (:smile, "glummer", "happier"), (:jaw_width, "narrow", "broad"),
-  (:chin_length, "short", "long"),
+  (:hair_height, "flat hair", "tall hair"),
+  (:hair_length, "short hair", "long hair"),
+  (:forehead, "low forehead", "high forehead"),
+  (:brow_height, "low brows", "high brows"),
+  (:brow_slant, "sterner brows", "more worried brows"),
+  (:brow_weight, "fine brows", "heavy brows"),
+  (:eye_size, "small eyes", "large eyes"),
+  (:eye_gap, "close-set eyes", "wide-set eyes"),
+  (:ear_size, "small ears", "large ears"),
+  (:face_width, "narrow face", "wide face"),
+  (:nose_length, "short nose", "long nose"),
+  (:nose_width, "narrow nose", "wide nose"),
+  (:mouth_width, "small mouth", "wide mouth"),
+  (:smile, "glummer look", "happier look"),
+  (:jaw_width, "narrow jaw", "broad jaw"),
+  (:chin_length, "short chin", "long chin"),
 ]
 
 test "the words for a feature agree with its ink" {
@@ -20,9 +29,9 @@ test "the words for a feature agree with its ink" {
   })
 
   crowd.sort_by(face => Ink(face).measure(feature))
-  expect describe(crowd[0], crowd, feature).starts_with(less)
+  expect describe(crowd[0], crowd, feature) == less
   expect describe(crowd[1], crowd, feature).starts_with("ordinary")
-  expect describe(crowd[2], crowd, feature).starts_with(more)
+  expect describe(crowd[2], crowd, feature) == more
 }
 
 test "a feature is ordinary until it's half a standard deviation out" {

@@ -83,6 +83,7 @@ test "strangers from the current crowd are drawn in each style by turns, and sco
     tab.click("No. {if should_win { number } else { number % 6 + 1 }}")
     expect message(tab).starts_with(if should_win { "Yes" } else { "No" })
     expect tab.texts(css(".culprit")) == [stranger.name]
+    expect tab.count(css(".mistaken")) == if should_win { 0 } else { 1 }
     expect count_named(tab, people) == 6
   }
 
@@ -103,6 +104,20 @@ test "the reader's own sketch and its lineup are of their subject, in the curren
   tab.click("No. {number}")
   expect message(tab) == "Yes, it's Mayor Doodle. That was your own sketch."
   expect count_named(tab, people) == 6
+}
+
+test "the reader's subject doesn't always stand in the same place" {
+  tab = open_tab("/")
+  tab.click(unhurried)
+  var places = Set<Int>()
+  for _ in 0..6 {
+    tab.click("Test my sketch")
+    [number] = numbers_of(tab, easel()) else panic("the subject isn't there exactly once")
+    places.add(number)
+    tab.click("No. {number}")
+  }
+
+  expect places.size > 1
 }
 
 test "a round is dropped with its subject" {

@@ -56,12 +56,15 @@ pub data Ink {
   upper_lids: List<Stroke>,
   lower_lids: List<Stroke>,
   brows: List<Stroke>,
+  pupil_width: F64,
   nose: Stroke,
 }
 
 pub fn Ink.new(face: Face) -> Ink {
-  inked = sketch.layers(face).filter(layer => layer.paint == :ink).map(it => strokes_in(it.path))
+  paths = sketch.layers(face).filter(layer => layer.paint == :ink).map(layer => layer.path)
+  inked = paths.map(path => strokes_in(path))
   [_jacket, hair, _neck, ears, head, eyes, nose] = inked else panic("the layers have changed")
+  pupil = lines_in(paths[5])[6]
   Ink {
     hair: hair[0],
     ears: ears[..2].list(),
@@ -71,6 +74,7 @@ pub fn Ink.new(face: Face) -> Ink {
     upper_lids: eyes[..2].list(),
     lower_lids: eyes[2..4].list(),
     brows: eyes[4..6].list(),
+    pupil_width: distance(pupil[0], pupil[1]),
     nose: nose[0],
   }
 }

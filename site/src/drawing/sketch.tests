@@ -104,6 +104,7 @@ test "a larger ear stands further out, and a larger eye opens wider" {
   expect large.ears[0].right() > small.ears[0].right() + 3.0
   expect large.upper_lids[0].top() < small.upper_lids[0].top() - 1.0
   expect large.lower_lids[0].bottom() > small.lower_lids[0].bottom() + 1.0
+  expect large.pupil_width > small.pupil_width + 1.0
 }
 
 fn are_together(a: [Point], b: [Point]) -> Bool {
@@ -115,6 +116,15 @@ test "the left of a face mirrors its right" (dials: Dials) {
   for pair in [ink.ears, ink.brows, ink.upper_lids, ink.lower_lids] {
     expect are_together(pair[0].spine.map(point => at(-point.x, point.y)), pair[1].spine)
     expect (pair[0].weight - pair[1].weight).abs() < 0.2
+  }
+}
+
+test "the hair, the ears, the head and the nose are filled out to their lines" (dials: Dials) {
+  ink = Ink(dialed(dials))
+  fills = layers(dialed(dials)).filter(it => it.paint != :ink).flat_map(it => lines_in(it.path))
+  lines = ([ink.hair, ink.outline].list() + ink.ears).map(stroke => stroke.spine)
+  for line in lines + [ink.nose.spine[1..].list()] {
+    expect fills.any(fill => are_together(fill.first_items(line.size), line))
   }
 }
 
