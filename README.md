@@ -13,27 +13,41 @@ It's a web page with no server, written in Stet. Stet's pages are experimental, 
 
 ## Its rules
 
-**With no exaggeration, every feature returns exactly to its original value.** This is proved for every face, average and choice of features. It's also proved that −100% gives the average, that −200% gives the opposite face as far as that can be drawn, that features which aren't chosen stay as they are, and that a positive exaggeration never moves a feature toward the average. The stock nose is proved to change only the nose.
+The proofs are about numbers. None of them says what a view passes to a rule, or what it draws.
 
-**Distinctive features are ranked by how unusual they are within the current crowd.** Unusual means standard deviations from the crowd's mean, and the subject counts as one of the crowd. It's proved that the ranking has each feature once, in order of the square of that figure, rounded down to a millionth. The average is proved to be the mean, to the nearest tenth of a millimeter. That the page passes the current crowd to the ranking is only tested, as is the order of ties, which is from hair to chin.
+**With no exaggeration, every feature returns exactly to its original value.** This is proved for every face, average and choice of features. It's also proved that −100% gives the average, that −200% gives the opposite face as far as that can be drawn, and that features which aren't chosen stay as they are. A positive exaggeration never moves a measurement toward the average, and dragging the slider one way never turns a measurement back. The stock nose is proved to change only the nose.
 
-**Each lineup contains the subject exactly once.** This is proved of every lineup that can be made, and it goes by the measurements, so a twin is left out. A lineup is proved to have six people if five others were offered. That the page offers them, draws that lineup and marks the answer correctly is only tested.
+Those proofs stop at the sixteen measurements, and **the ink can differ in three of them.** The face widens to keep 2 mm clear of each eye, and the jaw to keep 5 mm clear of each corner of the mouth. So a narrow face or jaw can be inked wider in a caricature than in the portrait, which happens to about 3 faces in 100 at +120%. The table still shows the measurement, and the page doesn't remark on it. It's proved that the outline is laid out from just those widths, and tested that the ink follows. The third is very short hair, which is lengthened on a very low crown. That is only tested.
 
-**No face represents a real person or an ethnic type.** This is kept by design, and can't be proved. A face is sixteen numbers from a random generator, and there are no photographs or measurements of anyone. Skin, eyelids, lips and hair texture don't vary, every nose is round, and people are named for stationery. A test checks that no two features go together in the Assembly. It's proved that the habits which set the campaign team and the budget committee apart touch only the smile, the brows' height and slant, and the hair's height. The lookalikes gather round one invented subject's top three features.
+**Distinctive features are ranked by how unusual they are within the current crowd.** Unusual means standard deviations from the crowd's mean, and the subject counts as one of the crowd. For any face and crowd, it's proved that the ranking has each feature once, in order of the square of that figure, rounded down to a millionth, and that ties go from hair to chin. The average is proved to be the mean, to the nearest tenth of a millimeter.
 
-It's also proved that the subject has the same face in every crowd, that at most three different features are picked at once, and that a lineup can be answered only once.
+That the page uses the current crowd is only tested. Tests choose each of the four crowds, read back the chapters that depend on it, and compare them with a plain model of the sums.
 
-The drawing, the witness, the map, the percentages and everything that the views show are only tested. Page tests read the figures and portraits back.
+**Each lineup contains the subject exactly once.** This is proved of every lineup that can be made, and it goes by the measurements, so a twin is left out. It's also proved that:
+
+- A round has six people, all from the crowd that it's given, provided that five of that crowd don't have the subject's face. That invented crowds have no twins is only tested.
+- A stranger's sketch is made from the face of that lineup's subject. How each style draws it is only tested.
+- A round is won exactly when the person picked is its subject. Only the first answer counts, and answering changes nothing else.
+
+That an answer is a place in the lineup is checked at run time. It's only tested that the page gives a round the current crowd, pairs the reader's own sketch with their subject, draws the lineup and keeps the score.
+
+**No face represents a real person or an ethnic type.** This is kept by design, and can't be proved. A face is sixteen numbers from a random generator, and there are no photographs or measurements of anyone. Skin, eyelids, lips and hair texture don't vary, every nose is round, and people are named for stationery.
+
+What's proved is the range that invented faces fall in. In the Assembly, every feature is within 2.6 times its scatter of the usual value. That range is the same for those who join the subject in the other crowds, with two exceptions. The campaign team and the budget committee may differ in the smile, the brows' height and slant, and the hair's height. The lookalikes gather round the subject's top three features in the Assembly, whichever those are, so they can share a build of face with that one invented person. How faces are spread within the range is only tested: in all four crowds, each feature follows one bell curve, and no two go together.
+
+It's also proved that the subject has the same face in every crowd, that at most three different features are picked at once, and that a pick leaves the others alone, except that a fourth replaces the oldest.
+
+The ink, the words, the witness's matches, the map and the percentages are only tested. A ruler reads a portrait's SVG paths, and checks on generated faces that each feature is inked to scale and in the right direction, that the words for it agree, and that the face stays on its paper.
 
 ## Choices that the brief left open
 
-- Each feature has limits to what can be drawn. Exaggeration stops there, and the slider's chapter says when it has. A face's outline also gives way to eyes or a mouth that wouldn't fit in it.
+- Each feature has limits to what can be drawn. Exaggeration stops there, and the slider's chapter says when it has. A face's outline also gives way to eyes or a mouth that wouldn't fit in it, and hair always comes at least halfway down from the crown to the eyes.
 - The witness names whoever departs from the average in most nearly the same direction as the drawing. That favors caricature by construction, so it illustrates the idea and isn't evidence for it. The page calls it a toy model.
 - A lineup's decoys are the five people whom the witness finds most like its subject.
 - The page stays light on a dark device, since it's ink on paper.
 
 ## The code
 
-In site/src, `face`, `caricature`, `crowd`, `cast`, `picks`, `lineup`, `round` and `witness` are the rules, and have no vars or views. `desk` is the state that the chapters share, drawing/ turns measurements into ink, and chapters/ has the essay.
+In site/src, `face`, `caricature`, `crowd`, `cast`, `picks`, `lineup`, `round` and `witness` are the rules, and have no vars or views. `desk` is the state that the chapters share, drawing/ turns measurements into ink, and chapters/ has the essay. model.tests is the plain model, and drawing/ruler.tests is the ruler. Keep both apart from the code that they check.
 
 The table of measurements is extra/data_table, and the controls have the starter's look. The ranking is an ordered list and not a data table, since it's a chart whose order mustn't be changed. The crowds aren't widgets/tabs, since all four caricatures have to show at once and the choice affects the whole page.
