@@ -25,7 +25,7 @@ That the page uses the current crowd is only tested. Tests choose each of the fo
 
 **Each lineup contains the subject exactly once.** This is proved of every lineup that can be made, and it goes by the measurements, so a twin is left out. It's also proved that:
 
-- A round has six people, all from the crowd that it's given, provided that five of that crowd don't have the subject's face. That invented crowds have no twins is only tested.
+- A round has six people, all from the crowd that it's given, provided that five of that crowd don't have the subject's face. It's only tested that invented crowds have no twins, and that no decoy stands in a lineup twice.
 - A stranger's sketch is made from the face of that lineup's subject. How each style draws it is only tested.
 - A round is won exactly when the person picked is its subject. Only the first answer counts, and answering changes nothing else.
 
