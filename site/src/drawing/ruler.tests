@@ -21,6 +21,51 @@ pub fn lines_in(path: Str) -> List<List<Point>> {
   lines
 }
 
+// Points all along the first part of a path, which has only curves and straight lines.
+fn points_along(path: Str) -> List<Point> {
+  commands = path.split('M').list()[1].replace("Z", "").replace("L", "C").split('C').list()
+  var points = List<Point>()
+  for command in commands {
+    numbers = command.words().list().filter_map(word => word.to_float())
+    controls = numbers.chunks(2).map(pair => at(pair[0], pair[1]))
+    start = points.last() else controls[0]
+    for step in 1..=12 { points.push(on_curve([start].list() + controls, F64(step) / 12.0)) }
+  }
+
+  points
+}
+
+// De Casteljau's construction of a Bézier curve.
+fn on_curve(controls: [Point], along: F64) -> Point {
+  if controls.size == 1 { return controls[0] }
+  between = List.filled_by(controls.size - 1, i => {
+    (a, b) = (controls[i], controls[i + 1])
+    at(a.x + (b.x - a.x) * along, a.y + (b.y - a.y) * along)
+  })
+
+  on_curve(between, along)
+}
+
+// A ray from a point that's inside a shape crosses its edge an odd number of times.
+fn is_inside(point: Point, edge: [Point]) -> Bool {
+  var crossings = 0
+  for i, a in edge {
+    b = edge[(i + 1) % edge.size]
+    if (a.y > point.y) == (b.y > point.y) { continue }
+    if point.x < a.x + (b.x - a.x) * (point.y - a.y) / (b.y - a.y) { crossings += 1 }
+  }
+
+  crossings % 2 == 1
+}
+
+// Whether all of the lips' ink is on the paper that fills the head.
+pub fn is_mouth_on_head(face: Face) -> Bool {
+  [head, lines] = sketch.layers(face)[7..9] else panic("the layers have changed")
+  edge = points_along(head.path)
+  lips = lines.path.split('M').list()[4]
+  points_along("M{lips}").all(point => is_inside(point, edge))
+}
+
 pub fn distance(a: Point, b: Point) -> F64 { (a.x - b.x).hypot(a.y - b.y) }
 
 // A brush stroke goes out along one edge and back along the other. `spine` runs between them.

@@ -1,7 +1,7 @@
 import ../caricature { exaggerate }
 import ../face { Feature }
 import ../helpers { Dials, dialed, face_with }
-import ./ruler { Ink, distance, lines_in }
+import ./ruler { Ink, distance, is_mouth_on_head, lines_in }
 
 test "every feature shows in the ink and in the tracing" {
   feature = Feature.all[each(0..16)]
@@ -96,6 +96,12 @@ test "a narrow jaw is inked wider when it has to hold a wider mouth" {
   drawn = exaggerate(face, Face.usual(), 120)
   expect (drawn.of(:jaw_width), drawn.of(:mouth_width)) == (560, 896)
   expect [face, drawn].map(it => Ink(it).measure(:jaw_width).to_fixed(0)) == ["80", "100"]
+}
+
+test "a wide frown stays on the head above a short chin" {
+  frown = [(Feature.mouth_width, 899), (:smile, -170)]
+  expect is_mouth_on_head(face_with(frown))
+  expect is_mouth_on_head(face_with(frown + [(:jaw_width, 727), (:chin_length, 153)]))
 }
 
 test "a larger ear stands further out, and a larger eye opens wider" {
