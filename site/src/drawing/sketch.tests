@@ -104,6 +104,30 @@ test "a wide frown stays on the head above a short chin" {
   expect is_mouth_on_head(face_with(frown + [(:jaw_width, 727), (:chin_length, 153)]))
 }
 
+test "every mouth is on its head" (dials: Dials) { expect is_mouth_on_head(dialed(dials)) }
+
+test "the mouth is on the head with the lower face at any mix of its limits" {
+  var faces = [Face.usual()].list()
+  for feature in [
+    Feature.face_width,
+    :nose_length,
+    :mouth_width,
+    :smile,
+    :jaw_width,
+    :chin_length,
+  ] {
+    faces = faces.flat_map(face => {
+      [feature.least, feature.usual, feature.most].map(value => {
+        var changed = face
+        changed.set(feature, value)
+        changed
+      })
+    })
+  }
+
+  expect faces.count(face => is_mouth_on_head(face)) == 729
+}
+
 test "a larger ear stands further out, and a larger eye opens wider" {
   small = Ink(face_with([(:ear_size, 340), (:eye_size, 200)]))
   large = Ink(face_with([(:ear_size, 460), (:eye_size, 260)]))
