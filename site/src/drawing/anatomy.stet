@@ -73,7 +73,14 @@ pub fn Anatomy.new(face: Face) -> Anatomy {
   }
 }
 
-pub fn Anatomy.jaw_y(self) -> F64 { @mouth_y + (@chin_y - @mouth_y) * 0.25 }
+// The outline has to pass outside this point, which is just beyond the corner of the mouth.
+fn Anatomy.dimple(self) -> Point { at(@mouth_x + 5.0, @mouth()[0].y + 1.0) }
+
+// The jaw's corner is a quarter of the way down to the chin, or lower if the mouth hangs that far.
+pub fn Anatomy.jaw_y(self) -> F64 {
+  under_mouth = max(@dimple().y + 2.5, @mouth()[2].y)
+  max(@mouth_y + (@chin_y - @mouth_y) * 0.25, under_mouth)
+}
 
 // A line that's the same on both sides, from its right half, which ends in the middle.
 fn symmetric(half: [Point]) -> List<Point> {
@@ -83,13 +90,27 @@ fn symmetric(half: [Point]) -> List<Point> {
 // From the right temple, round the chin, to the left temple.
 pub fn Anatomy.outline(self) -> List<Point> {
   jowl = max(0.0, @jaw_x - @cheek_x * 0.85)
+  (temple, jaw) = (at(@cheek_x * 0.95, -8.0), at(@jaw_x, @jaw_y()))
+  cheek = at(@cheek_x * 0.85 + @jaw_x * 0.15 + 2.0 + jowl * 0.4, jaw.y * 0.38)
   symmetric([
-    at(@cheek_x * 0.95, -8.0),
-    at(@cheek_x * 0.85 + @jaw_x * 0.15 + 2.0 + jowl * 0.4, @jaw_y() * 0.38),
-    at(@jaw_x, @jaw_y()),
-    at(@jaw_x * 0.36 + 7.0 + jowl * 0.7, @chin_y - (@chin_y - @mouth_y) * 0.17),
+    temple,
+    puffed(cheek, temple, @dimple()),
+    jaw,
+    at(@jaw_x * 0.36 + 7.0 + jowl * 0.7, @chin_y - (@chin_y - jaw.y) * 0.17 / 0.75),
     at(0.0, @chin_y),
   ])
+}
+
+// Moves a cheek just far enough that its line to the temple goes outside the dimple.
+fn puffed(cheek: Point, temple: Point, dimple: Point) -> Point {
+  x = max(cheek.x, dimple.x)
+  var y = cheek.y
+  if dimple.x > temple.x { y = min(y, height_of_line(temple, dimple, x)) }
+  at(x, y)
+}
+
+fn height_of_line(from: Point, through: Point, x: F64) -> F64 {
+  from.y + (through.y - from.y) * (x - from.x) / (through.x - from.x)
 }
 
 pub fn Anatomy.parting(self) -> Point { at(-@cheek_x * 0.38, @hairline_y - 3.0) }
