@@ -90,12 +90,17 @@ test "the shortest hair doesn't stick up above the lowest crown" {
   expect_to_scale(smallest)
 }
 
-// This is where caricature.never_misleads stops, as README.md says.
-test "a narrow jaw is inked wider when it has to hold a wider mouth" {
+test "a narrow jaw gets narrower, even under a mouth that gets wider" {
   face = face_with([(:jaw_width, 800), (:mouth_width, 680)])
   drawn = exaggerate(face, Face.usual(), 120)
   expect (drawn.of(:jaw_width), drawn.of(:mouth_width)) == (560, 896)
-  expect [face, drawn].map(it => Ink(it).measure(:jaw_width).to_fixed(0)) == ["80", "100"]
+  expect [face, drawn].map(it => Ink(it).measure(:jaw_width).to_fixed(0)) == ["80", "56"]
+}
+
+test "exaggerating only the eyes leaves a narrow face as it was" {
+  face = face_with([(:face_width, 1060), (:eye_size, 300), (:eye_gap, 340)])
+  drawn = exaggerate(face, Face.usual(), 120, chosen: [:eye_size, :eye_gap])
+  expect Ink(drawn).measure(:face_width).to_fixed(0) == Ink(face).measure(:face_width).to_fixed(0)
 }
 
 test "a wide frown stays on the head above a short chin" {
