@@ -33,10 +33,13 @@ fn millimeters(face: Face, feature: Feature) -> F64 { F64(face.of(feature)) / 10
 spec fn is_half_of(half: F64, tenths: Int) -> Bool { (20.0 * half - F64(tenths)).abs() <= 1e-6 }
 
 pub fn Anatomy.new(face: Face) -> Anatomy {
-  // The face and the jaw are as wide as they're measured, unless the eyes or the mouth need more.
-  spec for_eyes = face.of(:eye_gap) + 2 * face.of(:eye_size) + 40
-  claim is_half_of(result.cheek_x, max(face.of(:face_width), for_eyes))
-  claim is_half_of(result.jaw_x, max(face.of(:jaw_width), face.of(:mouth_width) + 100))
+  // Every width is as it's measured. If one gave way to another, a caricature could push it backward.
+  claim is_half_of(result.cheek_x, face.of(:face_width))
+  claim is_half_of(result.jaw_x, face.of(:jaw_width))
+  claim is_half_of(result.mouth_x, face.of(:mouth_width))
+  claim is_half_of(result.nose_x, face.of(:nose_width))
+  claim is_half_of(result.eye_radius, face.of(:eye_size))
+  claim is_half_of(result.eye_x - result.eye_radius, face.of(:eye_gap))
 
   eye_radius = millimeters(face, :eye_size) / 2.0
   eye_x = millimeters(face, :eye_gap) / 2.0 + eye_radius

@@ -53,15 +53,10 @@ table scale(feature: Feature) -> F64 {
   else                        => 1.0
 }
 
-// The outline keeps 2 mm clear of each eye, and 5 mm clear of each corner of the mouth. Hair hangs
-// from 22 mm above the eyes, but comes at least halfway down to them from the crown.
+// Hair hangs from 22 mm above the eyes, but comes at least halfway down to them from the crown.
 fn to_be_inked(face: Face, ink: Ink, feature: Feature) -> Int {
-  match feature {
-    :face_width => max(face.of(feature), face.of(:eye_gap) + 2 * face.of(:eye_size) + 40)
-    :jaw_width => max(face.of(feature), face.of(:mouth_width) + 100)
-    :hair_length => max(face.of(feature), 220 + (ink.hair.top() * 5.0).round().to_int_clamped())
-    else => face.of(feature)
-  }
+  if feature != :hair_length { return face.of(feature) }
+  max(face.of(feature), 220 + (ink.hair.top() * 5.0).round().to_int_clamped())
 }
 
 fn expect_to_scale(face: Face) {
