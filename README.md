@@ -17,7 +17,7 @@ The proofs are about numbers. None of them says what a view passes to a rule, or
 
 **With no exaggeration, every feature returns exactly to its original value.** This is proved for every face, average and choice of features. It's also proved that −100% gives the average, that −200% gives the opposite face as far as that can be drawn, and that features which aren't chosen stay as they are. A positive exaggeration never moves a measurement toward the average, and dragging the slider one way never turns a measurement back. The stock nose is proved to change only the nose.
 
-Those proofs stop at the sixteen measurements, and **the ink can differ in three of them.** The face widens to keep 2 mm clear of each eye, and the jaw to keep 5 mm clear of each corner of the mouth. So a narrow face or jaw can be inked wider in a caricature than in the portrait, which happens to about 3 faces in 100 at +120%. The table still shows the measurement, and the page doesn't remark on it. It's proved that the outline is laid out from just those widths, and tested that the ink follows. The third is very short hair, which is lengthened on a very low crown. That is only tested.
+Those proofs are about the sixteen measurements. It's also proved that the face, the jaw, the mouth, the nose, the eyes and the gap between them are laid out just as wide as they're measured, and tested that the ink follows for all sixteen. There's one exception: very short hair is lengthened on a very low crown, where it would otherwise end above the head.
 
 **Distinctive features are ranked by how unusual they are within the current crowd.** Unusual means standard deviations from the crowd's mean, and the subject counts as one of the crowd. For any face and crowd, it's proved that the ranking has each feature once, in order of the square of that figure, rounded down to a millionth, and that ties go from hair to chin. The average is proved to be the mean, to the nearest tenth of a millimeter.
 
@@ -37,11 +37,12 @@ What's proved is the range that invented faces fall in. In the Assembly, every f
 
 It's also proved that the subject has the same face in every crowd, that at most three different features are picked at once, and that a pick leaves the others alone, except that a fourth replaces the oldest.
 
-The ink, the words, the witness's matches, the map and the percentages are only tested. A ruler reads a portrait's SVG paths, and checks on generated faces that each feature is inked to scale and in the right direction, that the words for it agree, and that the face stays on its paper.
+The ink, the words, the witness's matches, the map and the percentages are only tested. A ruler reads a portrait's SVG paths, and checks on generated faces that each feature is inked to scale and in the right direction, that the words for it agree, that the mouth stays on the head, and that the face stays on its paper.
 
 ## Choices that the brief left open
 
-- Each feature has limits to what can be drawn. Exaggeration stops there, and the slider's chapter says when it has. A face's outline also gives way to eyes or a mouth that wouldn't fit in it, and hair always comes at least halfway down from the crown to the eyes.
+- Each feature has limits to what can be drawn. Exaggeration stops there, and the slider's chapter says when it has. Hair always comes at least halfway down from the crown to the eyes.
+- One width never gives way to another. Cheeks puff out round a mouth that's wider than its jaw, and eyes that are too wide for their face bulge past it.
 - The witness names whoever departs from the average in most nearly the same direction as the drawing. That favors caricature by construction, so it illustrates the idea and isn't evidence for it. The page calls it a toy model.
 - A lineup's decoys are the five people whom the witness finds most like its subject.
 - The page stays light on a dark device, since it's ink on paper.

@@ -55,8 +55,7 @@ pub proof fn passes_through_the_average(face: Face, center: Face, feature: Featu
 }
 
 // A caricature never shrinks what's large in its subject, enlarges what's small, or makes something
-// of a feature that's exactly average. That's of the measurements, and Anatomy.new says where the
-// ink departs from them.
+// of a feature that's exactly average.
 pub proof fn never_misleads(
   face: Face,
   center: Face,

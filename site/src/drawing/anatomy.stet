@@ -33,7 +33,8 @@ fn millimeters(face: Face, feature: Feature) -> F64 { F64(face.of(feature)) / 10
 spec fn is_half_of(half: F64, tenths: Int) -> Bool { (20.0 * half - F64(tenths)).abs() <= 1e-6 }
 
 pub fn Anatomy.new(face: Face) -> Anatomy {
-  // Every width is as it's measured. If one gave way to another, a caricature could push it backward.
+  // Every width is as it's measured. If one gave way to another, a caricature could push it
+  // backward.
   claim is_half_of(result.cheek_x, face.of(:face_width))
   claim is_half_of(result.jaw_x, face.of(:jaw_width))
   claim is_half_of(result.mouth_x, face.of(:mouth_width))
@@ -70,9 +71,8 @@ pub fn Anatomy.new(face: Face) -> Anatomy {
     nose_x: millimeters(face, :nose_width) / 2.0,
     smile: millimeters(face, :smile),
     chin_y: mouth_y + millimeters(face, :chin_length),
-    // The outline gives way to eyes or a mouth that wouldn't fit inside it.
-    cheek_x: max(millimeters(face, :face_width) / 2.0, eye_x + eye_radius + 2.0),
-    jaw_x: max(millimeters(face, :jaw_width) / 2.0, mouth_x + 5.0),
+    cheek_x: millimeters(face, :face_width) / 2.0,
+    jaw_x: millimeters(face, :jaw_width) / 2.0,
   }
 }
 
@@ -80,9 +80,12 @@ pub fn Anatomy.new(face: Face) -> Anatomy {
 fn Anatomy.dimple(self) -> Point { at(@mouth_x + 5.0, @mouth()[0].y + 1.0) }
 
 // The jaw's corner is a quarter of the way down to the chin, or lower if the mouth hangs that far.
+// Under a mouth that's wider than the jaw, it sinks further, to give the cheek room to taper.
 pub fn Anatomy.jaw_y(self) -> F64 {
-  under_mouth = max(@dimple().y + 2.5, @mouth()[2].y)
-  max(@mouth_y + (@chin_y - @mouth_y) * 0.25, under_mouth)
+  (dimple, chin) = (@dimple(), @chin_y - @mouth_y)
+  under_mouth = max(dimple.y + 2.5, @mouth()[2].y)
+  taper = (dimple.x - @jaw_x).clamp(0.0, chin * 0.3)
+  min(max(@mouth_y + chin * 0.25, under_mouth) + taper, @chin_y - 2.0)
 }
 
 // A line that's the same on both sides, from its right half, which ends in the middle.
@@ -97,17 +100,18 @@ pub fn Anatomy.outline(self) -> List<Point> {
   cheek = at(@cheek_x * 0.85 + @jaw_x * 0.15 + 2.0 + jowl * 0.4, jaw.y * 0.38)
   symmetric([
     temple,
-    puffed(cheek, temple, @dimple()),
+    puffed(cheek, temple, jaw, @dimple()),
     jaw,
     at(@jaw_x * 0.36 + 7.0 + jowl * 0.7, @chin_y - (@chin_y - jaw.y) * 0.17 / 0.75),
     at(0.0, @chin_y),
   ])
 }
 
-// Moves a cheek just far enough that its line to the temple goes outside the dimple.
-fn puffed(cheek: Point, temple: Point, dimple: Point) -> Point {
+// Moves a cheek just far enough that its lines to the temple and the jaw go outside the dimple.
+fn puffed(cheek: Point, temple: Point, jaw: Point, dimple: Point) -> Point {
   x = max(cheek.x, dimple.x)
   var y = cheek.y
+  if dimple.x > jaw.x { y = max(y, height_of_line(jaw, dimple, x)) }
   if dimple.x > temple.x { y = min(y, height_of_line(temple, dimple, x)) }
   at(x, y)
 }

@@ -29,7 +29,9 @@ fn points_along(path: Str) -> List<Point> {
     numbers = command.words().list().filter_map(word => word.to_float())
     controls = numbers.chunks(2).map(pair => at(pair[0], pair[1]))
     start = points.last() else controls[0]
-    for step in 1..=12 { points.push(on_curve([start].list() + controls, F64(step) / 12.0)) }
+    for step in 1..=12 {
+      points.push(on_curve([start].list() + controls, F64(step) / 12.0))
+    }
   }
 
   points

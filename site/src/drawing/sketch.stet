@@ -133,7 +133,10 @@ fn eyes(parts: Anatomy) -> List<Layer> {
     glints.add(oval(at(center + pupil * 0.35, -0.5 - pupil * 0.4), pupil * 0.27, pupil * 0.27))
   }
 
-  [Layer { paint: :ink, path: strokes.join("") }, Layer { paint: :paper, path: glints }]
+  // Eyes that are too wide for their face bulge past it, and their whites hide its outline.
+  white = [upper_lid.list(), lower_lid.reversed()]
+  covered(shape(white) + shape(white.map(lid => mirrored(lid))), strokes)
+    + [Layer { paint: :paper, path: glints }]
 }
 
 fn nose(parts: Anatomy) -> List<Layer> {

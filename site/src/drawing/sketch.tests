@@ -149,10 +149,12 @@ test "the left of a face mirrors its right" (dials: Dials) {
   }
 }
 
-test "the hair, the ears, the head and the nose are filled out to their lines" (dials: Dials) {
+test "the hair, the ears, the head, the eyes and the nose are filled out to their lines" (
+  dials: Dials,
+) {
   ink = Ink(dialed(dials))
   fills = layers(dialed(dials)).filter(it => it.paint != :ink).flat_map(it => lines_in(it.path))
-  lines = ([ink.hair, ink.outline].list() + ink.ears).map(stroke => stroke.spine)
+  lines = ([ink.hair, ink.outline].list() + ink.ears + ink.upper_lids).map(stroke => stroke.spine)
   for line in lines + [ink.nose.spine[1..].list()] {
     expect fills.any(fill => are_together(fill.first_items(line.size), line))
   }
