@@ -1,0 +1,39 @@
+// These run in Chromium, where the pointer can only reach a line that isn't cropped.
+import test_tabs { BrowserTab, css, open_tab }
+import ./ruler { lines_in }
+
+with test_tabs
+
+fn open_still_tab() -> BrowserTab {
+  tab = open_tab("/")
+  tab.set_reduced_motion(true)
+  tab
+}
+
+// Points at the top, the bottom and the sides of the line that's drawn over a figure's portrait.
+fn expect_uncropped(tab: BrowserTab, figure: Str, overlay: Str) {
+  path = tab.attribute(css("{figure} {overlay}"), "d") else panic("nothing is drawn over it")
+  points = lines_in(path).flat_map(line => line)
+  (across, down) = (points.sorted_by(point => point.x), points.sorted_by(point => point.y))
+  for point in [across[0], across[points.size - 1], down[0], down[points.size - 1]] {
+    tab.point_at(css("{figure} .portrait"), point.x, point.y)
+    expect tab.count(css("{figure} {overlay}:hover")) == 1
+  }
+}
+
+test "the average's tall hair is traced in full over a drawing with a low crown" {
+  set_time_limit(120s)
+  tab = open_still_tab()
+  tab.type("Compare with", "the campaign team")
+  tab.type("Exaggeration", "200")
+  tab.click("Trace the average over it")
+  expect_uncropped(tab, ".easel", ".tracing")
+}
+
+test "the caliper for hair shows beside a sketch that fills its paper" {
+  set_time_limit(120s)
+  tab = open_still_tab()
+  tab.click("Senator Paperclip")
+  tab.focus(css("#strokes button", text: "Hair length"))
+  expect_uncropped(tab, "#strokes .some", ".caliper")
+}
