@@ -1,5 +1,6 @@
 // These run in Chromium, where the pointer can only reach a line that isn't cropped.
 import test_tabs { BrowserTab, css, open_tab }
+import ../face { Feature }
 import ./ruler { lines_in }
 
 with test_tabs
@@ -36,4 +37,20 @@ test "the caliper for hair shows beside a sketch that fills its paper" {
   tab.click("Senator Paperclip")
   tab.focus(css("#strokes button", text: "Hair length"))
   expect_uncropped(tab, "#strokes .some", ".caliper")
+}
+
+test "no subject's caricature crops the tracing, and no feature's caliper is cropped" {
+  set_time_limit(240s)
+  tab = open_still_tab()
+  tab.type("Compare with", "the campaign team")
+  tab.type("Exaggeration", "200")
+  tab.click("Trace the average over it")
+
+  // The sixteen features are shared out among the subjects.
+  for seat in 0..24 {
+    tab.click(css("#crowd .tile:nth-child({seat + 1})"))
+    expect_uncropped(tab, ".easel", ".tracing")
+    tab.focus(css("#strokes button", text: Feature.all[seat % 16].label))
+    expect_uncropped(tab, "#strokes .some", ".caliper")
+  }
 }
