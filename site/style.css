@@ -48,7 +48,10 @@ body { background: var(--newsprint); color: var(--ink) }
 
 figure { margin: 0; min-width: 0 }
 figcaption { color: var(--ink); font: italic 1.05rem/1.3 var(--serif); text-align: center; text-wrap: balance }
-.portrait { display: block; width: 100%; height: auto; aspect-ratio: 210 / 250 }
+
+/* The paper is cut to fit the face, so a tracing or a caliper may run over its edge. */
+.portrait { display: block; width: 100%; height: auto; aspect-ratio: 210 / 250; overflow: visible }
+
 .red { color: var(--red) }
 .blue { color: var(--blue) }
 .actions { display: flex; flex-wrap: wrap; align-items: center; gap: 0.6rem; font-family: var(--font-sans) }

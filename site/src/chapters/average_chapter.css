@@ -1,2 +1,1 @@
-.pile svg { overflow: visible }
 .pile :global(.tracing) { stroke-width: 0.6; opacity: 0.75 }
