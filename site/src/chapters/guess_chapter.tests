@@ -59,3 +59,15 @@ test "a new subject gets a new guess, but choosing the same one again keeps it" 
   tab.click(each("Mayor Doodle", "Invent a new crowd", "Show me another face"))
   expect tab.count(css(".ranking")) == 0 and tab.is_visible("0 of 3 picked")
 }
+
+test "the keyboard can mark a feature from the ranking, as the pointer can" {
+  tab = open_tab("/")
+  tab.click("Just tell me")
+  tab.hover(css(".ranking li:nth-child(2)"))
+  expect tab.attribute(css("#guess .subject .caliper"), "d") == calipers.path(easel(), :face_width)
+  tab.hover(css("#verdict"))
+
+  for _ in 0..2 { tab.press("tab") }
+  expect tab.count(css("#guess .subject .caliper")) == 1
+  expect tab.attribute(css("#guess .subject .caliper"), "d") == calipers.path(easel(), :face_width)
+}
