@@ -53,6 +53,35 @@ test "the links move down the page, and keep the reader's choices" {
   expect tab.address().ends_with("#crowd") and tab.texts(css("#opening b")) == ["Mayor Doodle"]
 }
 
+test "the Tab key marks every feature that the pointer can, in every list" {
+  set_time_limit(120s)
+  (before, list, caliper) = each(
+    ("#average input", "#guess .features", "#guess .subject .caliper"),
+    ("#verdict", ".ranking", "#guess .subject .caliper"),
+    ("#scene-lookalikes", "#strokes .features", "#strokes .caliper"),
+  )
+
+  tab = open_tab("/")
+  if list == ".ranking" { tab.click("Just tell me") }
+  var pointed = List<Text?>()
+  for place in 1..=16 {
+    tab.hover(css("{list} > :nth-child({place})"))
+    pointed.push(tab.attribute(css(caliper), "d"))
+  }
+
+  expect Set.of(pointed).size == 16
+  tab.hover(css("h1"))
+  unmarked = tab.count(css(caliper))
+  tab.focus(css(before))
+  for line in pointed {
+    tab.press("tab")
+    expect tab.count(css(caliper)) == 1 and tab.attribute(css(caliper), "d") == line
+  }
+
+  tab.press("tab")
+  expect tab.count(css(caliper)) == unmarked
+}
+
 test "the essay fits a small phone" {
   set_time_limit(120s)
   tab = open_tab("/")
