@@ -12,7 +12,7 @@ li {
 
 li::before { content: counter(place); color: var(--faint) }
 li:nth-child(-n + 3) { background: var(--red-wash); font-weight: 600 }
-li:hover { background: var(--newsprint) }
+li:hover, li:focus { background: var(--newsprint) }
 .name::first-letter { text-transform: uppercase }
 .guessed { margin-left: 0.3rem; color: var(--red) }
 .millimeters, .score { text-align: right; white-space: nowrap }

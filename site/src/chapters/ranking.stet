@@ -4,10 +4,16 @@ import ../face { Face, Feature }
 import ../words
 
 // Every feature of the subject, most unusual first, beside where the rest of the crowd falls.
+// `on.point` tells which feature has the pointer or the focus.
 pub view Ranking(guessed: [Feature], on.point: Feature?) {
   <ol class="ranking" aria-label="Features, most unusual first" on.pointerleave={on.point(none)}>
     for feature in desk.ranking {
-      <li on.pointerenter={on.point(feature)}>
+      <li
+        tabindex="0"
+        on.pointerenter={on.point(feature)}
+        on.focus={on.point(feature)}
+        on.blur={on.point(none)}
+      >
         <span class="name">
           <span class="phrase">{desk.describe(feature)}</span>
           if guessed.has(feature) {
