@@ -82,6 +82,20 @@ test "the Tab key marks every feature that the pointer can, in every list" {
   expect tab.count(css(caliper)) == unmarked
 }
 
+test "a button that's under the bar comes out when the keyboard gets to it" {
+  set_time_limit(120s)
+  tab = open_tab("/")
+  tab.set_reduced_motion(true)
+  chin = css("#strokes button", text: "Chin length")
+  tab.focus("The top three")
+  tab.scroll_by("The top three", 0.0, tab.bounding_box(chin).y - 4.0)
+  wait(1s)
+  expect tab.bounding_box(chin).overlaps(tab.bounding_box(css("aside")))
+  tab.press("shift+tab")
+  expect tab.is_focused(chin)
+  expect not tab.bounding_box(chin).overlaps(tab.bounding_box(css("aside")))
+}
+
 test "the essay fits a small phone" {
   set_time_limit(120s)
   tab = open_tab("/")
