@@ -96,6 +96,22 @@ test "a button that's under the bar comes out when the keyboard gets to it" {
   expect not tab.bounding_box(chin).overlaps(tab.bounding_box(css("aside")))
 }
 
+test "the bar never covers the focus on the way back up the page" {
+  set_time_limit(240s)
+  tab = open_tab("/")
+  tab.set_reduced_motion(true)
+  tab.resize(each(340, 1280), 700)
+  tab.focus("Draw someone else")
+  var stops = 0
+  while tab.count(css("main :focus")) == 1 {
+    expect not tab.bounding_box(css(":focus")).overlaps(tab.bounding_box(css("aside")))
+    tab.press("shift+tab")
+    stops += 1
+  }
+
+  expect tab.is_focused("Compare with") and stops > 70
+}
+
 test "the essay fits a small phone" {
   set_time_limit(120s)
   tab = open_tab("/")
