@@ -19,6 +19,9 @@
 
 @media (prefers-reduced-motion: no-preference) { html { scroll-behavior: smooth } }
 
+/* The focus has to clear the bar. Scroll padding would move the page when the bar itself got it. */
+main * { scroll-margin-top: 4rem }
+
 body { background: var(--newsprint); color: var(--ink) }
 .essay { max-width: 68rem; margin: 0 auto; padding: 0 1rem; background: none; color: var(--ink) }
 .essay > header, h1, .chapter > h2, .chapter > p { font-family: var(--serif) }

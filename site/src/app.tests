@@ -96,6 +96,16 @@ test "a button that's under the bar comes out when the keyboard gets to it" {
   expect not tab.bounding_box(chin).overlaps(tab.bounding_box(css("aside")))
 }
 
+test "the page stays where it is when the bar gets the focus" {
+  set_time_limit(120s)
+  tab = open_tab("/")
+  tab.set_reduced_motion(true)
+  tab.focus("The top three")
+  before = tab.bounding_box("The top three")
+  tab.focus("Compare with")
+  expect tab.bounding_box("The top three") == before
+}
+
 test "the bar never covers the focus on the way back up the page" {
   set_time_limit(240s)
   tab = open_tab("/")
