@@ -45,3 +45,13 @@ test "the witness and the row of others are from the current crowd" {
   expect tab.texts(css("#own-differences .tally b")) == ["24 of 24"]
   expect shows(tab, "#stock-nose .others > :first-child", with_stock_nose(committee[6].face, 150))
 }
+
+test "the essay allows for an ordinary nose that's recognized under the stock one" {
+  tab = open_tab("/")
+  tab.click("Judge Charcoal")
+  tab.click("Just tell me")
+  tab.type("How hard to push", "200")
+  expect tab.is_visible("ordinary nose length") and tab.is_visible("ordinary nose width")
+  expect tab.texts(css("#stock-nose .verdict b")) == ["Right."]
+  expect tab.has_text(css("#nose"), "whose nose was a little larger than average already")
+}
