@@ -1,5 +1,6 @@
 import ./caricature { exaggerate, with_stock_nose }
 import ./cast { Scene, assembly, faces_of, gather }
+import ./crowd { deviations }
 import ./helpers { face_with }
 
 // Each is one spread from the average in both its nose and its chin.
@@ -30,4 +31,20 @@ test "caricatures are recognized, and stock noses often aren't" {
     expect witness.count_recognized(faces.map(face => exaggerate(face, average, 200))) == 24
     expect witness.count_recognized(faces.map(face => with_stock_nose(face, 200))) < 16
   }
+}
+
+// The nose's chapter says so.
+test "under the full stock nose, those recognized nearly all had a nose above the average" {
+  scene = Scene.all[each(0..4)]
+  var noses = List<F64>()
+  for seed in 0..25 {
+    faces = faces_of(gather(seed, scene, assembly(seed), 5))
+    witness = Witness(faces)
+    for seat, face in faces {
+      if witness.suspects(with_stock_nose(face, 200))[0].seat != seat { continue }
+      noses.push(deviations(face, faces, :nose_length) + deviations(face, faces, :nose_width))
+    }
+  }
+
+  expect noses.count(nose => nose > 0.0) * 10 > noses.size * 9
 }
