@@ -36,8 +36,9 @@ pub view NoseChapter() {
     </div>
     <p>
       "Exaggeration moves everyone outward along a road of their own, so they get easier to tell "
-      "apart. The stock nose herds them all one way, and buries whatever nose they had. It only "
-      "works, by luck, on someone whose nose was the story already."
+      "apart. The stock nose herds them all one way, and buries whatever nose they had. Pushed "
+      "all the way, it seldom works except by luck, on someone whose nose was larger than "
+      "average already."
     </p>
     <p>
       "There's a worse fault. Stock features are how cartoonists have drawn whole peoples in order "

@@ -53,5 +53,5 @@ test "the essay allows for an ordinary nose that's recognized under the stock on
   tab.type("How hard to push", "200")
   expect tab.is_visible("ordinary nose length") and tab.is_visible("ordinary nose width")
   expect tab.texts(css("#stock-nose .verdict b")) == ["Right."]
-  expect tab.has_text(css("#nose"), "whose nose was a little larger than average already")
+  expect tab.has_text(css("#nose"), "whose nose was larger than average already")
 }
