@@ -31,6 +31,13 @@ pub fn Picks.toggle(edit self, feature: Feature) {
       or @features.has(other) == (before.has(other) and not (is_crowded and other == before[0]))
   }
 
+  // The others keep their order and a new pick goes last, so the first is always the oldest.
+  claim if before.has(feature) {
+    @features == before.filter(other => other != feature)
+  } else {
+    @features == before[if is_crowded { 1 } else { 0 }..] + [feature]
+  }
+
   if @features.find(feature) is some(place) {
     @features.remove(place)
     return
