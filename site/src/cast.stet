@@ -41,7 +41,12 @@ const surnames: List<Text> = [
   "Sharpener", "Protractor", "Clipboard", "Lightbox", "Pastel", "Charcoal", "Gridline", "Scribble",
 ]
 
-pub fn faces_of(cast: Cast) -> Crowd { cast.map(person => person.face) }
+pub fn faces_of(cast: Cast) -> Crowd {
+  claim result.size == cast.size
+  claim every seat, person in cast { result[seat] == person.face }
+
+  cast.map(person => person.face)
+}
 
 // The dice reach 2.6 scatters to either side, to the nearest tenth of a millimeter. That leaves no
 // slack, so a crowd that leaned even slightly could roll a face outside this.
