@@ -25,11 +25,11 @@ That the page uses the current crowd is only tested. Tests choose each of the fo
 
 **Each lineup contains the subject exactly once.** This is proved of every lineup that can be made, and it goes by the measurements, so a twin is left out. It's also proved that:
 
-- A round has six people, all from the crowd that it's given, provided that five of that crowd don't have the subject's face. It's only tested that invented crowds have no twins, and that no decoy stands in a lineup twice.
+- A round has six people, all from the crowd that it's given, provided that five of that crowd don't have the subject's face. Nobody stands in it twice unless the crowd has them twice, and the subject stands at the place that it's given. It's only tested that invented crowds have no twins.
 - A stranger's sketch is made from the face of that lineup's subject. How each style draws it is only tested.
 - A round is won exactly when the person picked is its subject. Only the first answer counts, and answering changes nothing else.
 
-That an answer is a place in the lineup is checked at run time. It's only tested that the page gives a round the current crowd, pairs the reader's own sketch with their subject, draws the lineup and keeps the score.
+That an answer is a place in the lineup is checked at run time. It's only tested that the page gives a round the current crowd and a random place, pairs the reader's own sketch with their subject, draws the lineup and keeps the score.
 
 **No face represents a real person or an ethnic type.** This is kept by design, and can't be proved. A face is sixteen numbers from a random generator, and there are no photographs or measurements of anyone. Skin, eyelids, lips and hair texture don't vary, every nose is round, and people are named for stationery.
 

@@ -15,6 +15,10 @@ pub fn Lineup.new(subject: Person, candidates: [Person], place: Size) -> Lineup 
   claim result.people.size == min(lineup_size, 1 + candidates.count(it => it.face != subject.face))
   claim result.people[min(place, result.people.size - 1)] == subject
   claim every person in result.people { person == subject or candidates.has(person) }
+  claim every person in result.people {
+    person == subject
+      or result.people.count(it => it == person) <= candidates.count(it => it == person)
+  }
 
   var people = candidates.filter(it => it.face != subject.face)
   people.truncate(lineup_size - 1)

@@ -36,6 +36,7 @@ pub type Round {
 // A round with the reader's own sketch of whoever has `seat`.
 pub fn Round.new(people: Cast, seat: Seat, sketch: Face, place: Size) -> Round {
   claim result.lineup.subject == people[seat] and is_full_from(result.lineup, people)
+  claim if place < result.lineup.people.size { result.lineup.people[place] == people[seat] }
   claim result.sketch == sketch and result.style is none and result.answer is none
 
   Round { sketch, style: none, lineup: line_up(people, seat, place) }
@@ -44,6 +45,7 @@ pub fn Round.new(people: Cast, seat: Seat, sketch: Face, place: Size) -> Round {
 // The sketch is made here, so that it can't be of one person while the lineup is for another.
 pub fn Round.of_stranger(people: Cast, seat: Seat, style: Style, place: Size) -> Round {
   claim result.lineup.subject == people[seat] and is_full_from(result.lineup, people)
+  claim if place < result.lineup.people.size { result.lineup.people[place] == people[seat] }
   claim result.sketch == style.sketch(result.lineup.subject.face, faces_of(people))
   claim result.style == style and result.answer is none
 
@@ -51,15 +53,20 @@ pub fn Round.of_stranger(people: Cast, seat: Seat, style: Style, place: Size) ->
   Round { sketch, style, lineup: line_up(people, seat, place) }
 }
 
-// Everyone is from the crowd, and there are six, unless nearly all of it are the subject's twins.
+// Everyone is from the crowd and nobody is copied. There are six, unless nearly all of the crowd
+// are the subject's twins.
 spec fn is_full_from(lineup: Lineup, people: [Person]) -> Bool {
   others = people.count(person => person.face != lineup.subject.face)
-  lineup.people.size == min(6, 1 + others) and every person in lineup.people { people.has(person) }
+  lineup.people.size == min(6, 1 + others) and every person in lineup.people {
+    people.has(person)
+      and lineup.people.count(it => it == person) <= people.count(it => it == person)
+  }
 }
 
 // The decoys are the people whom the witness finds most like the subject.
 fn line_up(people: Cast, seat: Seat, place: Size) -> Lineup {
   claim result.subject == people[seat] and is_full_from(result, people)
+  claim if place < result.people.size { result.people[place] == people[seat] }
 
   Lineup(people[seat], by_likeness(people, seat), place)
 }
