@@ -31,6 +31,16 @@ test "the average's tall hair is traced in full over a drawing with a low crown"
   expect_uncropped(tab, ".easel", ".tracing")
 }
 
+test "a tall tracing keeps out of the text above it" {
+  set_time_limit(120s)
+  tab = open_still_tab()
+  tab.resize(390, 780)
+  tab.type("Compare with", "the campaign team")
+  tab.type("Exaggeration", "200")
+  tab.click("Trace the average over it")
+  expect tab.bounding_box(css(".easel .tracing")).y >= tab.bounding_box(css(".easel")).y
+}
+
 test "the caliper for hair shows beside a sketch that fills its paper" {
   set_time_limit(120s)
   tab = open_still_tab()
