@@ -52,7 +52,7 @@ body { background: var(--newsprint); color: var(--ink) }
 figure { margin: 0; min-width: 0 }
 figcaption { color: var(--ink); font: italic 1.05rem/1.3 var(--serif); text-align: center; text-wrap: balance }
 
-/* The paper is cut to fit the face, so a tracing or a caliper may run over its edge. */
+/* The paper is cut to fit the face, so a caliper may run over its edge. */
 .portrait { display: block; width: 100%; height: auto; aspect-ratio: 210 / 250; overflow: visible }
 
 .red { color: var(--red) }

@@ -32,8 +32,7 @@ pub view GuessChapter() {
     <div class="plate beside">
       <div class="pair">
         <figure class="subject">
-          <Portrait face={desk.subject.face}>
-            <Tracing face={desk.average}/>
+          <Portrait face={desk.subject.face} traced={desk.average}>
             <Calipers face={desk.subject.face} features={@marked}/>
           </Portrait>
           <figcaption>{desk.subject.name}</figcaption>

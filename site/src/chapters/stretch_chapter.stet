@@ -42,9 +42,11 @@ pub view StretchChapter() {
     <div class="plate beside">
       <div>
         <figure class="easel">
-          <Portrait face={@drawing} label="The drawing of {desk.subject.name}">
-            if @is_traced { <Tracing face={desk.average}/> }
-          </Portrait>
+          <Portrait
+            face={@drawing}
+            label="The drawing of {desk.subject.name}"
+            traced={if @is_traced { some(desk.average) } else { none }}
+          />
         </figure>
         <Dial/>
       </div>

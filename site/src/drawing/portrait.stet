@@ -2,23 +2,29 @@ import ../face { Face, Feature }
 import ./calipers
 import ./sketch
 
-// A face in ink. Its children are drawn over it, to the same scale.
-pub view Portrait(face: Face, label: Str? = none, children: view() = view() {}) {
+// A face in ink. The `traced` face and the children are drawn over it, to the same scale.
+pub view Portrait(
+  face: Face,
+  label: Str? = none,
+  traced: Face? = none,
+  children: view() = view() {},
+) {
   live layers = sketch.layers(face)
 
   <svg
     class="portrait"
-    viewBox={sketch.view_box(face)}
+    viewBox={sketch.view_box(face, traced: traced)}
     role="img"
     aria-label={label}
     aria-hidden={label is none}
   >
     for i, layer in @layers key i { <path d={layer.path} fill={layer.paint.color}/> }
+    if traced is some(other) { <Tracing face={other}/> }
     children()
   </svg>
 }
 
-// A face in blue pencil, to draw over a portrait.
+// A face in blue pencil.
 pub view Tracing(face: Face) {
   <path class="tracing" d={sketch.tracing(face)}/>
 }

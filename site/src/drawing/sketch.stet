@@ -167,15 +167,22 @@ const paper_height = 250.0
 const paper_top = -105.0
 const margin = 6.0
 
+fn outer_lines(parts: Anatomy) -> List<Point> {
+  parts.ear() + parts.brow() + parts.hair() + parts.outline()
+}
+
 // Faces are all drawn to one scale with their eyes level, unless that would run one off its paper.
-pub fn view_box(face: Face) -> Text {
+// The paper has room for a face that's `traced` over this one too.
+pub fn view_box(face: Face, traced: Face? = none) -> Text {
   parts = Anatomy(face)
-  edges = parts.ear() + parts.brow() + parts.hair() + parts.outline()
+  var edges = outer_lines(parts)
+  if traced is some(other) { edges += outer_lines(Anatomy(other)) }
   reach = edges.map(point => point.x).max() else 0.0
 
   // A large ear or a steep brow can be higher than a low crown.
   peak = edges.map(point => point.y).min() else 0.0
-  (highest, lowest) = (peak - margin, parts.hem_y() + margin)
+  foot = edges.map(point => point.y).max() else 0.0
+  (highest, lowest) = (peak - margin, max(foot, parts.hem_y()) + margin)
   zoom = max(1.0, max(2.0 * (reach + margin) / paper_width, (lowest - highest) / paper_height))
   (width, height) = (paper_width * zoom, paper_height * zoom)
   top = min(highest, max(paper_top * zoom, lowest - height))

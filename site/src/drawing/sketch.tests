@@ -26,12 +26,15 @@ test "even a face at its limits can be drawn, and stays on its paper" (
   }
 }
 
-fn expect_on_paper(face: Face) {
-  [left, top, width, height] = view_box(face).words().list().filter_map(it => it.to_float()) else {
+fn expect_on_paper(face: Face, traced: Face? = none) {
+  box = view_box(face, traced: traced)
+  [left, top, width, height] = box.words().list().filter_map(it => it.to_float()) else {
     panic("a view box has four numbers")
   }
 
-  for point in layers(face).flat_map(layer => lines_in(layer.path).flat_map(points => points)) {
+  var paths = layers(face).map(layer => layer.path)
+  if traced is some(other) { paths.push(tracing(other)) }
+  for point in paths.flat_map(path => lines_in(path).flat_map(points => points)) {
     expect left < point.x < left + width and top < point.y < top + height
   }
 }
@@ -43,6 +46,10 @@ test "large ears aren't cropped when they're above the crown of a long face" {
 }
 
 test "all of a face's ink is on its paper" (dials: Dials) { expect_on_paper(dialed(dials)) }
+
+test "a face and any tracing over it are both on its paper" (dials: Dials, others: Dials) {
+  expect_on_paper(dialed(dials), traced: dialed(others))
+}
 
 // How many millimeters the ink moves for each one that's measured.
 table scale(feature: Feature) -> F64 {
