@@ -134,7 +134,12 @@ fn invent(seed: Int, scene: Scene, typical: Face) -> Cast {
 
   var dice = random.stream(seed, 1 + Int(scene))
   List.filled_by(crowd_size, seat => {
-    title = if scene == :assembly { dice.choice(titles) else scene.title } else { scene.title }
+    title = if scene == :assembly {
+      dice.choice(titles) else panic("there are titles")
+    } else {
+      scene.title
+    }
+
     Person { name: "{title} {names[seat]}", face: invent_face(edit dice, typical) }
   })
 }

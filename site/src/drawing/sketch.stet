@@ -167,6 +167,8 @@ const paper_height = 250.0
 const paper_top = -105.0
 const margin = 6.0
 
+fn greatest(lengths: [F64]) -> F64 { lengths.max() else panic("a face has lines") }
+
 fn outer_lines(parts: Anatomy) -> List<Point> {
   parts.ear() + parts.brow() + parts.hair() + parts.outline()
 }
@@ -177,11 +179,11 @@ pub fn view_box(face: Face, traced: Face? = none) -> Text {
   parts = Anatomy(face)
   var edges = outer_lines(parts)
   if traced is some(other) { edges += outer_lines(Anatomy(other)) }
-  reach = edges.map(point => point.x).max() else 0.0
+  reach = greatest(edges.map(point => point.x))
 
   // A large ear or a steep brow can be higher than a low crown.
-  peak = edges.map(point => point.y).min() else 0.0
-  foot = edges.map(point => point.y).max() else 0.0
+  peak = -greatest(edges.map(point => -point.y))
+  foot = greatest(edges.map(point => point.y))
   (highest, lowest) = (peak - margin, max(foot, parts.hem_y()) + margin)
   zoom = max(1.0, max(2.0 * (reach + margin) / paper_width, (lowest - highest) / paper_height))
   (width, height) = (paper_width * zoom, paper_height * zoom)
