@@ -7,9 +7,17 @@ Read it from the top. Pick a subject from a crowd of invented faces, watch their
 It's a web page with no server, written in Stet. Stet's pages are experimental, and this one has been tried only in Chromium. These commands need Node 22.15 or later.
 
     stet run --watch    # serves it at http://127.0.0.1:8080
-    stet test           # runs the tests, two of them in Chromium
+    stet test           # runs the tests, some of them in Chromium
     stet prove          # proves the claims
     stet release        # writes the site to site/dist
+
+## Open questions for the owner
+
+- **May the lookalikes share a build of face?** The brief rules out ethnic types. The contest is a whole crowd that leans the same way in the subject's top three features, and for 3 subjects in 10 none of those is hair or a mood. The features come from one random face. They could copy only hair and mood instead, but then the contest would seldom make a subject's top three ordinary.
+- **Should the reader's work be kept?** A reload loses the crowd, the guess, the three features and the score. A new subject or an invented crowd drops the guess and the three features without asking, and there's no way back to the last crowd. The alternative is to save them in the browser.
+- **Should a guess stay with the crowd that it was made in?** It's marked against whichever is current, so "3 of the three" in the Assembly can become "0 of the three" among the lookalikes, with no second guess. The alternative is a guess for each crowd.
+- **May short hair end lower in a caricature than in the portrait?** On a very low crown it does, for about 1 face in 1,000 at +200%, by up to 9 mm in those tried. The crown drops further, so the hair is still shorter from top to tip. The alternative is to exaggerate low foreheads less.
+- **Are the closing paragraph's two citations right?** Nobody has checked them against the sources.
 
 ## Its rules
 
@@ -37,7 +45,7 @@ What's proved is the range that invented faces fall in. In the Assembly, every f
 
 It's also proved that the subject has the same face in every crowd, that at most three different features are picked at once, and that a pick leaves the others alone, except that a fourth replaces the oldest.
 
-The ink, the words, the witness's matches, the map and the percentages are only tested. A ruler reads a portrait's SVG paths, and checks on generated faces that each feature is inked to scale and in the right direction, that the words for it agree, that the mouth stays on the head, and that the face stays on its paper.
+The ink, the words, the witness's matches, the map and the percentages are only tested. A ruler reads a portrait's SVG paths, and checks on generated faces that each feature is inked to scale and in the right direction, that the words for it agree, that the mouth stays on the head, and that the face and any tracing stay on its paper. It's also tested that Tab marks every feature that the pointer can, and that the bar at the top doesn't cover the focus.
 
 ## Choices that the brief left open
 
