@@ -102,7 +102,7 @@ pub fn Anatomy.outline(self) -> List<Point> {
     temple,
     puffed(cheek, temple, jaw, @dimple()),
     jaw,
-    at(@jaw_x * 0.36 + 7.0 + jowl * 0.7, @chin_y - (@chin_y - jaw.y) * 0.17 / 0.75),
+    at(@jaw_x * 0.36 + 7.0 + jowl * 0.7, @chin_y - (@chin_y - jaw.y) * 0.23),
     at(0.0, @chin_y),
   ])
 }
