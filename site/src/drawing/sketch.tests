@@ -45,6 +45,11 @@ test "large ears aren't cropped when they're above the crown of a long face" {
   expect_on_paper(face_with(low + long))
 }
 
+test "the jacket isn't cropped under a broad jaw and very long hair" {
+  small = Feature.all.map(feature => (feature, -9999))
+  expect_on_paper(face_with(small + [(:hair_length, 1950), (:jaw_width, 1800)]))
+}
+
 test "all of a face's ink is on its paper" (dials: Dials) { expect_on_paper(dialed(dials)) }
 
 test "a face and any tracing over it are both on its paper" (dials: Dials, others: Dials) {
