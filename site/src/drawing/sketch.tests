@@ -50,6 +50,29 @@ test "the jacket isn't cropped under a broad jaw and very long hair" {
   expect_on_paper(face_with(small + [(:hair_length, 1950), (:jaw_width, 1800)]))
 }
 
+// The face with each of the features at its least, its usual and its most, in every combination.
+fn mixes_of_limits(start: Face, features: [Feature]) -> List<Face> {
+  var faces = [start].list()
+  for feature in features {
+    faces = faces.flat_map(face => {
+      [feature.least, feature.usual, feature.most].map(value => {
+        var changed = face
+        changed.set(feature, value)
+        changed
+      })
+    })
+  }
+
+  faces
+}
+
+test "the smallest and largest faces are on their paper, with their outsides at any mix of limits" {
+  size = each(-9999, 9999)
+  start = face_with(Feature.all.map(feature => (feature, size)))
+  outside = [Feature.hair_height, :hair_length, :ear_size, :face_width, :jaw_width, :chin_length]
+  for face in mixes_of_limits(start, outside) { expect_on_paper(face) }
+}
+
 test "all of a face's ink is on its paper" (dials: Dials) { expect_on_paper(dialed(dials)) }
 
 test "a face and any tracing over it are both on its paper" (dials: Dials, others: Dials) {
@@ -119,25 +142,8 @@ test "a wide frown stays on the head above a short chin" {
 test "every mouth is on its head" (dials: Dials) { expect is_mouth_on_head(dialed(dials)) }
 
 test "the mouth is on the head with the lower face at any mix of its limits" {
-  var faces = [Face.usual()].list()
-  for feature in [
-    Feature.face_width,
-    :nose_length,
-    :mouth_width,
-    :smile,
-    :jaw_width,
-    :chin_length,
-  ] {
-    faces = faces.flat_map(face => {
-      [feature.least, feature.usual, feature.most].map(value => {
-        var changed = face
-        changed.set(feature, value)
-        changed
-      })
-    })
-  }
-
-  expect faces.count(face => is_mouth_on_head(face)) == 729
+  lower = [Feature.face_width, :nose_length, :mouth_width, :smile, :jaw_width, :chin_length]
+  expect mixes_of_limits(Face.usual(), lower).count(face => is_mouth_on_head(face)) == 729
 }
 
 test "a larger ear stands further out, and a larger eye opens wider" {
