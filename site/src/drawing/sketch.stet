@@ -60,9 +60,12 @@ fn strand(inner: [Point], outer: [Point], depth: F64) -> List<Point> {
 
 fn neck_x(parts: Anatomy) -> F64 { 11.0 + parts.jaw_x * 0.26 }
 
+fn jacket_corner(parts: Anatomy) -> Point {
+  at(neck_x(parts) + 40.0 + (parts.hem_y() - parts.chin_y) * 0.2, parts.hem_y() - 9.0)
+}
+
 fn jacket(parts: Anatomy) -> List<Layer> {
-  (x, y) = (neck_x(parts), parts.chin_y)
-  corner = at(x + 40.0 + (parts.hem_y() - y) * 0.2, parts.hem_y() - 9.0)
+  (x, y, corner) = (neck_x(parts), parts.chin_y, jacket_corner(parts))
   shoulder = [at(x, y - 3.0), at(x + 30.0, y + 8.0), corner].list()
   hem = [corner, at(0.0, parts.hem_y()), at(-corner.x, corner.y)].list()
   [Layer { paint: :ink, path: shape([shoulder, hem, mirrored(shoulder).reversed()]) }]
@@ -177,7 +180,7 @@ fn outer_lines(parts: Anatomy) -> List<Point> {
 // The paper has room for a face that's `traced` over this one too.
 pub fn view_box(face: Face, traced: Face? = none) -> Text {
   parts = Anatomy(face)
-  var edges = outer_lines(parts)
+  var edges = outer_lines(parts) + [jacket_corner(parts)]
   if traced is some(other) { edges += outer_lines(Anatomy(other)) }
   reach = greatest(edges.map(point => point.x))
 
