@@ -2,7 +2,7 @@
 
 An essay that you play with, in which a political cartoonist teaches her stand-in to find a likeness before the deadline.
 
-Read it from the top. Pick a subject from a crowd of invented faces, watch their average emerge, and guess what's unusual about your subject. Drag a slider to stretch those differences, or go through the average to the opposite face. See a stock big nose lose the likeness, change the crowd, and exaggerate only three features. Then pick the subject out of a lineup, and download your sketch. Nothing is saved, so a reload starts the lesson over.
+Read it from the top. Pick a subject from a crowd of invented faces, watch their average emerge, and guess what's unusual about your subject. Drag a slider to stretch those differences, or go through the average to the opposite face. See a stock big nose lose the likeness, change the crowd, and exaggerate only three features. Then pick the subject out of a lineup, and download your sketch.
 
 It's a web page with no server, written in Stet. Stet's pages are experimental, and this one has been tried only in Chromium. These commands need Node 22.15 or later.
 
@@ -10,14 +10,6 @@ It's a web page with no server, written in Stet. Stet's pages are experimental, 
     stet test           # runs the tests, some of them in Chromium
     stet prove          # proves the claims
     stet release        # writes the site to site/dist
-
-## Open questions for the owner
-
-- **May the lookalikes share a build of face?** The brief rules out ethnic types. The contest is a whole crowd that leans the same way in the subject's top three features, and for 3 subjects in 10 none of those is hair or a mood. The features come from one random face. They could copy only hair and mood instead, but then the contest would seldom make a subject's top three ordinary.
-- **Should the reader's work be kept?** A reload loses the crowd, the guess, the three features and the score. A new subject or an invented crowd drops the guess and the three features without asking, and there's no way back to the last crowd. The alternative is to save them in the browser.
-- **Should a guess stay with the crowd that it was made in?** It's marked against whichever is current, so "3 of the three" in the Assembly can become "0 of the three" among the lookalikes, with no second guess. The alternative is a guess for each crowd.
-- **May short hair end lower in a caricature than in the portrait?** On a very low crown it does, for about 1 face in 1,000 at +200%, by up to 9 mm in those tried. The crown drops further, so the hair is still shorter from top to tip. The alternative is to exaggerate low foreheads less.
-- **Are the closing paragraph's two citations right?** Nobody has checked them against the sources.
 
 ## Its rules
 
@@ -47,13 +39,17 @@ It's also proved that the subject has the same face in every crowd, that at most
 
 The ink, the words, the witness's matches, the map and the percentages are only tested. A ruler reads a portrait's SVG paths, and checks on generated faces that each feature is inked to scale and in the right direction, that the words for it agree, that the mouth stays on the head, and that the face and any tracing stay on its paper. It's also tested that Tab marks every feature that the pointer can, and that the bar at the top doesn't cover the focus.
 
-## Choices that the brief left open
+## Choices and limits
 
-- Each feature has limits to what can be drawn. Exaggeration stops there, and the slider's chapter says when it has. Hair always comes at least halfway down from the crown to the eyes.
+- Nothing is saved. A reload, a new subject or an invented crowd starts the work over, without asking.
+- The lookalikes may share a build of face, since it's that of one invented person. No other crowd may.
+- Each feature has limits to what can be drawn. Exaggeration stops there, and the slider's chapter says when it has.
+- Hair always comes at least halfway down from the crown to the eyes. So very short hair on a very low crown may end lower in a caricature than in the portrait.
 - One width never gives way to another. Cheeks puff out round a mouth that's wider than its jaw, and eyes that are too wide for their face bulge past it.
 - The witness names whoever departs from the average in most nearly the same direction as the drawing. That favors caricature by construction, so it illustrates the idea and isn't evidence for it. The page calls it a toy model.
 - A lineup's decoys are the five people whom the witness finds most like its subject.
 - The page stays light on a dark device, since it's ink on paper.
+- The closing's two citations haven't been checked against the sources.
 
 ## The code
 
