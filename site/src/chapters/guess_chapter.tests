@@ -71,3 +71,49 @@ test "the keyboard can mark a feature from the ranking, as the pointer can" {
   expect tab.count(css("#guess .subject .caliper")) == 1
   expect tab.attribute(css("#guess .subject .caliper"), "d") == calipers.path(easel(), :face_width)
 }
+
+fn verdict_in(tab: BrowserTab, crowd: Str) -> Text {
+  tab.type("Compare with", crowd)
+  tab.texts(css("#verdict")).join("")
+}
+
+const in_assembly = "What stands out: long hair, narrow face and wide mouth."
+
+test "a mark from the Assembly is kept among the lookalikes, until there's a new subject" {
+  tab = open_tab("/")
+  pick(tab, ["Hair length", "Face width", "Mouth width"])
+  tab.click("Check my eye")
+  expect verdict_in(tab, "the lookalike contest")
+    == "What stands out: narrow nose, short nose and wide-set eyes. In the Assembly, you found 3 of the three."
+  expect tab.texts(css(".ranking .phrase"))[0] == "narrow nose"
+  expect verdict_in(tab, "the Assembly") == "{in_assembly} You found 3 of the three."
+
+  tab.click(css("#scene-lookalikes"))
+  tab.click("Mayor Doodle")
+  expect tab.is_visible("0 of 3 picked") and tab.count(css(".ranking, #verdict")) == 0
+  pick(tab, ["Hair length", "Face width", "Mouth width"])
+  tab.click("Check my eye")
+  expect tab.texts(css("#verdict"))[0].ends_with(". You found 0 of the three.")
+}
+
+test "a guess is marked in the crowd where it's checked, and not where it's picked" {
+  tab = open_tab("/")
+  pick(tab, ["Hair length", "Face width", "Mouth width"])
+  tab.type("Compare with", "the campaign team")
+  tab.click("Check my eye")
+  expect tab.texts(css("#verdict"))
+    == ["What stands out: flat hair, narrow face and long hair. You found 2 of the three."]
+  expect verdict_in(tab, "the Assembly")
+    == "{in_assembly} In the campaign team, you found 2 of the three."
+}
+
+test "part of a guess keeps its mark too, and no guess gets none" {
+  (labels, mark) =
+    each((["Smile"].list(), " In the budget committee, you found 1 of the three."), ([], ""))
+
+  tab = open_tab("/")
+  tab.type("Compare with", "the budget committee")
+  pick(tab, labels)
+  tab.click("Just tell me")
+  expect verdict_in(tab, "the Assembly") == "{in_assembly}{mark}"
+}
