@@ -74,6 +74,34 @@ test "the guess is marked against the current crowd" {
   }
 }
 
+test "a mark stays as it was given in every crowd, while the ranking follows the crowd" {
+  set_time_limit(120s)
+  home = Scene.all[each(0..4)]
+  Lesson { tab, face, order, .. } = lesson_in(home)
+  (places, button, found) = each(
+    ([0, 1, 2].list(), "Check my eye", some(3)),
+    ([1, 15].list(), "Just tell me", some(1)),
+    ([15].list(), "Just tell me", some(0)),
+    ([], "Just tell me", none),
+  )
+
+  guessed = places.map(place => order[place])
+  for feature in guessed { tab.click(css("#guess button", text: feature.label)) }
+  tab.click(button)
+  for visited in Scene.all[..] + [home] {
+    tab.click(css("#scene-{visited.name}"))
+    members = cast.faces_of(cast.gather(1, visited, cast.assembly(1), doodle))
+    ranked = model.ranking(face, members)
+    phrases = ranked.map(feature => words.describe(face, members, feature))
+    opening = if visited == home { "You" } else { "In {home.label}, you" }
+    mark = found.map(count => " {opening} found {count} of the three.") else ""
+    expect tab.texts(css("#verdict")) == ["What stands out: {words.listed(phrases[..3])}.{mark}"]
+    expect tab.texts(css(".ranking .phrase")) == phrases
+    expect tab.texts(css(".phrase:has(+ .guessed)"))
+      == ranked.filter(it => guessed.has(it)).map(it => words.describe(face, members, it))
+  }
+}
+
 test "the ranking's order, figures and dots are from the current crowd" {
   lesson = lesson_in(Scene.all[each(0..4)])
   Lesson { tab, crowd: members, face, order, .. } = lesson
