@@ -23,6 +23,10 @@ Those proofs are about the sixteen measurements. It's also proved that the face,
 
 That the page uses the current crowd is only tested. Tests choose each of the four crowds, read back the chapters that depend on it, and compare them with a plain model of the sums.
 
+**A guess's mark never changes.** There's one guess for each subject. It's marked against the crowd that's current when the reader presses "Check my eye" or "Just tell me", and in any other crowd the verdict names that one. The ranking and "What stands out" go on following the current crowd, and the ticks stay on her picks.
+
+It's proved that a revealed guess has a mark unless nothing was picked, that the mark counts her picks among the three that it's given, and that neither a later pick nor a second reveal changes the guess. It's only tested that the page gives it the current crowd's top three, keeps it when the crowd changes, and words the verdict.
+
 **Each lineup contains the subject exactly once.** This is proved of every lineup that can be made, and it goes by the measurements, so a twin is left out. It's also proved that:
 
 - A round has six people, all from the crowd that it's given, provided that five of that crowd don't have the subject's face. Nobody stands in it twice unless the crowd has them twice, and the subject stands at the place that it's given. It's only tested that invented crowds have no twins.
@@ -53,6 +57,6 @@ The ink, the words, the witness's matches, the map and the percentages are only 
 
 ## The code
 
-In site/src, `face`, `caricature`, `crowd`, `cast`, `picks`, `lineup`, `round` and `witness` are the rules, and have no vars or views. `desk` is the state that the chapters share, drawing/ turns measurements into ink, and chapters/ has the essay. model.tests is the plain model, and drawing/ruler.tests is the ruler. Keep both apart from the code that they check.
+In site/src, `face`, `caricature`, `crowd`, `cast`, `picks`, `guess`, `lineup`, `round` and `witness` are the rules, and have no vars or views. `desk` is the state that the chapters share, drawing/ turns measurements into ink, and chapters/ has the essay. model.tests is the plain model, and drawing/ruler.tests is the ruler. Keep both apart from the code that they check.
 
 The table of measurements is extra/data_table, and the controls have the starter's look. The ranking is an ordered list and not a data table, since it's a chart whose order mustn't be changed. The crowds aren't widgets/tabs, since all four caricatures have to show at once and the choice affects the whole page.

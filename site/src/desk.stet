@@ -3,6 +3,7 @@ import ./caricature { Amount }
 import ./cast { Scene, Seat }
 import ./crowd
 import ./face { Face, Feature }
+import ./guess { Guess }
 import ./picks { Picks, most_picks }
 import ./witness { Witness }
 import ./words
@@ -14,8 +15,7 @@ pub const first_seat: Seat = 5
 pub var seed = first_seed
 pub var seat = first_seat
 pub var scene = Scene.assembly
-pub var guess = Picks()
-pub var is_revealed = false
+pub var guess = Guess()
 
 // Until the reader chooses what to exaggerate, it's the top three in whichever crowd is current.
 var own_strokes: Picks? = none
@@ -57,14 +57,13 @@ pub fn invent_crowd() {
 
 // What the reader made of the last face says nothing about the next.
 fn start_afresh() {
-  @guess = Picks()
-  @is_revealed = false
+  @guess = Guess()
   @own_strokes = none
 }
 
 pub fn toggle_guess(feature: Feature) { @guess.toggle(feature) }
 
-pub fn reveal_ranking() { @is_revealed = true }
+pub fn reveal_ranking() { @guess.reveal_in(@scene, @top_three) }
 
 pub fn choose_strokes(chosen: Picks?) { @own_strokes = chosen }
 

@@ -11,10 +11,10 @@ pub view GuessChapter() {
   var pointed: Feature? = none
   live marked: List<Feature> = if @pointed is some(feature) {
     [feature]
-  } else if desk.is_revealed {
+  } else if desk.guess.is_revealed {
     desk.top_three
   } else {
-    desk.guess.features
+    desk.guess.picks.features
   }
 
   fn reveal_ranking() {
@@ -45,23 +45,27 @@ pub view GuessChapter() {
         </figure>
       </div>
       <div class="stack">
-        if desk.is_revealed {
+        if desk.guess.is_revealed {
           <p id="verdict" class="verdict" tabindex="-1">{verdict()}</p>
-          <Ranking guessed={desk.guess.features} on.point={@pointed = value}/>
+          <Ranking guessed={desk.guess.picks.features} on.point={@pointed = value}/>
           <small>
             "Each gray dot is one of {desk.scene.label}, and the blue line is their average. 2.0× "
             "means twice as far from it as is typical here: two standard deviations."
           </small>
         } else {
-          <h3>"{desk.guess.features.size} of {most_picks} picked"</h3>
+          <h3>"{desk.guess.picks.features.size} of {most_picks} picked"</h3>
           <FeaturePicker
             label="Your guess"
-            picks={desk.guess}
+            picks={desk.guess.picks}
             on.pick={desk.toggle_guess(value)}
             on.point={@pointed = value}
           />
           <div class="actions">
-            <button class="primary" disabled={not desk.guess.is_full()} on.click={reveal_ranking()}>
+            <button
+              class="primary"
+              disabled={not desk.guess.picks.is_full()}
+              on.click={reveal_ranking()}
+            >
               "Check my eye"
             </button>
             <button on.click={reveal_ranking()}>"Just tell me"</button>
@@ -79,7 +83,7 @@ pub view GuessChapter() {
 
 fn verdict() -> Text {
   answer = words.listed(desk.top_three.map(feature => desk.describe(feature)))
-  if desk.guess.features.is_empty() { return "What stands out: {answer}." }
-  found = desk.guess.features.count(feature => desk.top_three.has(feature))
-  "What stands out: {answer}. You found {found} of the three."
+  mark = desk.guess.mark else return "What stands out: {answer}."
+  opening = if mark.scene == desk.scene { "You" } else { "In {mark.scene.label}, you" }
+  "What stands out: {answer}. {opening} found {mark.found} of the three."
 }

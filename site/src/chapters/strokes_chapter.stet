@@ -60,8 +60,8 @@ pub view StrokesChapter() {
         <button on.click={desk.choose_strokes(Picks.from(desk.ranking.last_items(most_picks)))}>
           "The bottom three"
         </button>
-        if not desk.guess.features.is_empty() {
-          <button on.click={desk.choose_strokes(desk.guess)}>"My guess from earlier"</button>
+        if not desk.guess.picks.features.is_empty() {
+          <button on.click={desk.choose_strokes(desk.guess.picks)}>"My guess from earlier"</button>
         }
       </div>
     </div>
