@@ -1,15 +1,19 @@
 // Measures a portrait from its SVG paths alone, as a reader with a ruler might. It mustn't use
 // Anatomy, whose mistakes it's there to catch.
+import math { pi }
 import ../face { Face, Feature }
 import ./pen { Point, at }
 import ./sketch
+
+fn commands_in(part: Str) -> List<Text> {
+  part.replace("Z", "").replace("L", "C").replace("A", "C").split('C').list().map(it => Text(it))
+}
 
 // The points that each part of a path passes through. A command's last two numbers are its end.
 pub fn lines_in(path: Str) -> List<List<Point>> {
   var lines = List<List<Point>>()
   for part in path.split('M').list()[1..] {
-    commands = part.replace("Z", "").replace("L", "C").replace("A", "C").split('C').list()
-    lines.push(commands.map(command => {
+    lines.push(commands_in(part).map(command => {
       [x, y] = command.words().list().last_items(2).filter_map(word => word.to_float()) else {
         panic("a command doesn't end at a point")
       }
@@ -21,20 +25,31 @@ pub fn lines_in(path: Str) -> List<List<Point>> {
   lines
 }
 
-// Points all along the first part of a path, which has only curves and straight lines.
-fn points_along(path: Str) -> List<Point> {
-  commands = path.split('M').list()[1].replace("Z", "").replace("L", "C").split('C').list()
-  var points = List<Point>()
-  for command in commands {
-    numbers = command.words().list().filter_map(word => word.to_float())
-    controls = numbers.chunks(2).map(pair => at(pair[0], pair[1]))
-    start = points.last() else controls[0]
-    for step in 1..=12 {
-      points.push(on_curve([start].list() + controls, F64(step) / 12.0))
+// Points all along each part of a path.
+pub fn edges_in(path: Str) -> List<List<Point>> {
+  path.split('M').list()[1..].map(part => {
+    var points = List<Point>()
+    for command in commands_in(part) {
+      numbers = command.words().list().filter_map(word => word.to_float())
+      if points.last() is some(start) {
+        points += List.filled_by(12, step => on_command(start, numbers, F64(step + 1) / 12.0))
+      } else {
+        points.push(at(numbers[0], numbers[1]))
+      }
     }
+
+    points
+  })
+}
+
+fn on_command(start: Point, numbers: [F64], along: F64) -> Point {
+  // An arc is always the upper or lower half of an oval, drawn clockwise.
+  if numbers is [across, down, _, _, _, end_x, _] {
+    angle = pi * (along + if end_x > start.x { 1.0 } else { 0.0 })
+    return at((start.x + end_x) / 2.0 + across * angle.cos(), start.y + down * angle.sin())
   }
 
-  points
+  on_curve([start].list() + numbers.chunks(2).map(pair => at(pair[0], pair[1])), along)
 }
 
 // De Casteljau's construction of a Bézier curve.
@@ -48,24 +63,26 @@ fn on_curve(controls: [Point], along: F64) -> Point {
   on_curve(between, along)
 }
 
-// A ray from a point that's inside a shape crosses its edge an odd number of times.
-fn is_inside(point: Point, edge: [Point]) -> Bool {
-  var crossings = 0
-  for i, a in edge {
-    b = edge[(i + 1) % edge.size]
-    if (a.y > point.y) == (b.y > point.y) { continue }
-    if point.x < a.x + (b.x - a.x) * (point.y - a.y) / (b.y - a.y) { crossings += 1 }
+// How many times a closed edge goes round a point, which is 0 for a point that's outside it.
+pub fn winding(edge: [Point], point: Point) -> Int {
+  var turns = 0, a = edge[edge.size - 1]
+  for b in edge {
+    if (a.y > point.y) != (b.y > point.y)
+      and point.x < a.x + (b.x - a.x) * (point.y - a.y) / (b.y - a.y) {
+      turns += if b.y > a.y { 1 } else { -1 }
+    }
+
+    a = b
   }
 
-  crossings % 2 == 1
+  turns
 }
 
 // Whether all of the lips' ink is on the paper that fills the head.
 pub fn is_mouth_on_head(face: Face) -> Bool {
   [head, lines] = sketch.layers(face)[7..9] else panic("the layers have changed")
-  edge = points_along(head.path)
-  lips = lines.path.split('M').list()[4]
-  points_along("M{lips}").all(point => is_inside(point, edge))
+  (edge, lips) = (edges_in(head.path)[0], edges_in(lines.path)[3])
+  lips.all(point => winding(edge, point) != 0)
 }
 
 pub fn distance(a: Point, b: Point) -> F64 { (a.x - b.x).hypot(a.y - b.y) }

@@ -1,6 +1,9 @@
 import ../caricature { exaggerate }
+import ../crowd { average_of }
 import ../face { Feature }
 import ../helpers { Dials, dialed, face_with }
+import ../reading { first_crowd }
+import ./loupe { are_eyes_whole }
 import ./ruler { Ink, distance, is_mouth_on_head, lines_in }
 
 test "every feature shows in the ink and in the tracing" {
@@ -145,6 +148,28 @@ test "the mouth is on the head with the lower face at any mix of its limits" {
   lower = [Feature.face_width, :nose_length, :mouth_width, :smile, :jaw_width, :chin_length]
   expect mixes_of_limits(Face.usual(), lower).count(face => is_mouth_on_head(face)) == 729
 }
+
+fn in_assembly(seat: Int, amount: caricature.Amount) -> Face {
+  exaggerate(first_crowd()[seat], average_of(first_crowd()), amount)
+}
+
+const foolscap = 18
+
+test "Minister Foolscap's nose doesn't cut through an eye" {
+  drawn = in_assembly(foolscap, 200)
+  expect [Feature.eye_size, :eye_gap, :nose_length, :nose_width].map(it => Int(drawn.of(it)))
+    == [330, 92, 301, 483]
+  expect_to_scale(drawn)
+  expect are_eyes_whole(drawn)
+}
+
+test "a short, wide nose leaves large, close eyes whole, and keeps its width" {
+  face = face_with([(:eye_size, 300), (:eye_gap, 60), (:nose_length, 150), (:nose_width, 550)])
+  expect_to_scale(face)
+  expect are_eyes_whole(face)
+}
+
+test "the usual eyes are whole" { expect are_eyes_whole(Face.usual()) }
 
 test "a larger ear stands further out, and a larger eye opens wider" {
   small = Ink(face_with([(:ear_size, 340), (:eye_size, 200)]))
