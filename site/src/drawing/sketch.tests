@@ -169,7 +169,14 @@ test "a short, wide nose leaves large, close eyes whole, and keeps its width" {
   expect are_eyes_whole(face)
 }
 
-test "the usual eyes are whole" { expect are_eyes_whole(Face.usual()) }
+test "nothing is painted over any face's eyes" (dials: Dials) {
+  expect are_eyes_whole(dialed(dials))
+}
+
+test "the eyes are whole with them and the nose at any mix of their limits" {
+  middle = [Feature.eye_size, :eye_gap, :nose_length, :nose_width]
+  expect mixes_of_limits(Face.usual(), middle).count(face => are_eyes_whole(face)) == 81
+}
 
 test "a larger ear stands further out, and a larger eye opens wider" {
   small = Ink(face_with([(:ear_size, 340), (:eye_size, 200)]))
