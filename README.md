@@ -41,7 +41,7 @@ What's proved is the range that invented faces fall in. In the Assembly, every f
 
 It's also proved that the subject has the same face in every crowd, that at most three different features are picked at once, and that a pick leaves the others alone, except that a fourth replaces the oldest.
 
-The ink, the words, the witness's matches, the map and the percentages are only tested. A ruler reads a portrait's SVG paths, and checks on generated faces that each feature is inked to scale and in the right direction, that the words for it agree, that the mouth stays on the head, and that the face and any tracing stay on its paper. It's also tested that Tab marks every feature that the pointer can, and that the bar at the top doesn't cover the focus.
+The ink, the words, the witness's matches, the map and the percentages are only tested. A ruler reads a portrait's SVG paths, and checks on generated faces that each feature is inked to scale and in the right direction, that the words for it agree, that the mouth stays on the head, that nothing is painted over the eyes' layers, and that the face and any tracing stay on its paper. It's also tested that Tab marks every feature that the pointer can, and that the bar at the top doesn't cover the focus.
 
 ## Choices and limits
 
@@ -50,6 +50,7 @@ The ink, the words, the witness's matches, the map and the percentages are only 
 - Each feature has limits to what can be drawn. Exaggeration stops there, and the slider's chapter says when it has.
 - Hair always comes at least halfway down from the crown to the eyes. So very short hair on a very low crown may end lower in a caricature than in the portrait.
 - One width never gives way to another. Cheeks puff out round a mouth that's wider than its jaw, and eyes that are too wide for their face bulge past it.
+- Both eyes are always whole where the nose reaches them, since it passes behind. It keeps its size.
 - The witness names whoever departs from the average in most nearly the same direction as the drawing. That favors caricature by construction, so it illustrates the idea and isn't evidence for it. The page calls it a toy model.
 - A lineup's decoys are the five people whom the witness finds most like its subject.
 - The page stays light on a dark device, since it's ink on paper.
@@ -57,6 +58,6 @@ The ink, the words, the witness's matches, the map and the percentages are only 
 
 ## The code
 
-In site/src, `face`, `caricature`, `crowd`, `cast`, `picks`, `guess`, `lineup`, `round` and `witness` are the rules, and have no vars or views. `desk` is the state that the chapters share, drawing/ turns measurements into ink, and chapters/ has the essay. model.tests is the plain model, and drawing/ruler.tests is the ruler. Keep both apart from the code that they check.
+In site/src, `face`, `caricature`, `crowd`, `cast`, `picks`, `guess`, `lineup`, `round` and `witness` are the rules, and have no vars or views. `desk` is the state that the chapters share, drawing/ turns measurements into ink, and chapters/ has the essay. model.tests is the plain model, drawing/ruler.tests is the ruler, and drawing/loupe.tests finds what shows once the layers are painted. Keep them apart from the code that they check.
 
 The table of measurements is extra/data_table, and the controls have the starter's look. The ranking is an ordered list and not a data table, since it's a chart whose order mustn't be changed. The crowds aren't widgets/tabs, since all four caricatures have to show at once and the choice affects the whole page.

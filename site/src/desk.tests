@@ -235,9 +235,9 @@ test "the Assembly's top feature is followed into the current crowd" {
   )
 }
 
-// A portrait's eleventh layer has its eyes and brows, which are enough to tell faces apart.
+// A portrait's thirteenth layer has its eyes and brows, which are enough to tell faces apart.
 fn eyes_in(tab: BrowserTab, place: Str) -> Text {
-  tab.attribute(css("{place} .portrait > path:nth-child(11)"), "d") else panic("there's no face")
+  tab.attribute(css("{place} .portrait > path:nth-child(13)"), "d") else panic("there's no face")
 }
 
 // The new seed is a secret of the page's, so this compares one chapter with another.

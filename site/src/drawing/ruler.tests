@@ -127,8 +127,8 @@ pub data Ink {
 pub fn Ink.new(face: Face) -> Ink {
   paths = sketch.layers(face).filter(layer => layer.paint == :ink).map(layer => layer.path)
   inked = paths.map(path => strokes_in(path))
-  [_jacket, hair, _neck, ears, head, eyes, nose] = inked else panic("the layers have changed")
-  pupil = lines_in(paths[5])[6]
+  [_jacket, hair, _neck, ears, head, nose, eyes] = inked else panic("the layers have changed")
+  pupil = lines_in(paths[6])[6]
   Ink {
     hair: hair[0],
     ears: ears[..2].list(),

@@ -13,7 +13,9 @@ pub data Layer { paint: Paint, path: Text }
 
 pub fn layers(face: Face) -> List<Layer> {
   parts = Anatomy(face)
-  jacket(parts) + hair(parts) + neck(parts) + ears(parts) + head(parts) + eyes(parts) + nose(parts)
+
+  // The eyes go last, so that a nose which reaches them passes behind.
+  jacket(parts) + hair(parts) + neck(parts) + ears(parts) + head(parts) + nose(parts) + eyes(parts)
 }
 
 // Each part hides what's behind it, and then gets its lines.
@@ -117,6 +119,10 @@ fn mouth(parts: Anatomy) -> Text {
   brush(lips, 3.2) + brush_pair(crease, 1.5) + brush(under_lip, 2.0)
 }
 
+fn nose(parts: Anatomy) -> List<Layer> {
+  covered(shape([parts.nose()[1..].list()]), [brush(parts.nose(), 3.0)])
+}
+
 fn eyes(parts: Anatomy) -> List<Layer> {
   (x, across, down) = (parts.eye_x, parts.eye_radius, parts.eye_height)
   upper_lid = [
@@ -140,10 +146,6 @@ fn eyes(parts: Anatomy) -> List<Layer> {
   white = [upper_lid.list(), lower_lid.reversed()]
   covered(shape(white) + shape(white.map(lid => mirrored(lid))), strokes)
     + [Layer { paint: :paper, path: glints }]
-}
-
-fn nose(parts: Anatomy) -> List<Layer> {
-  covered(shape([parts.nose()[1..].list()]), [brush(parts.nose(), 3.0)])
 }
 
 // The main lines alone, for laying one face over another.
