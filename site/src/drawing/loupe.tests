@@ -1,8 +1,8 @@
 // Looks at what shows in a portrait once all its layers are painted, as a reader with a magnifying
 // glass might. Like the ruler, it has only the SVG paths to go by.
 import ../face { Face }
-import ./pen { Point }
-import ./ruler { edges_in, winding }
+import ./pen { Point, at }
+import ./ruler { Ink, distance, edges_in, winding }
 import ./sketch { Paint }
 
 // A layer, with its curves cut into short straight pieces.
@@ -26,4 +26,60 @@ pub fn are_eyes_whole(face: Face) -> Bool {
   coats = coats_of(face)
   (eyes, later) = (coats[pupils - 1..pupils + 2], coats[pupils + 2..])
   later.all(coat => eyes.all(eye => not coat.reaches_into(eye) and not eye.reaches_into(coat)))
+}
+
+// The places of these parts' fills among the layers.
+const hair = 1
+const ears = 5
+const head = 7
+
+// Points at most 2 mm apart all round a fill, including the straight piece that closes it.
+fn Coat.border(self) -> List<Point> {
+  var points = List<Point>()
+  for edge in @edges {
+    for i, a in edge {
+      b = edge[(i + 1) % edge.size]
+      steps = (distance(a, b) / 2.0).ceil().to_int_clamped()
+      for step in 0..steps {
+        along = F64(step) / F64(steps)
+        points.push(at(a.x + (b.x - a.x) * along, a.y + (b.y - a.y) * along))
+      }
+    }
+  }
+
+  points
+}
+
+// Paths are rounded to a tenth, and a fill's corner lies right on the end of its stroke.
+fn Coat.touches(self, point: Point) -> Bool {
+  nudges = [(0.0, 0.0), (0.1, 0.0), (-0.1, 0.0), (0.0, 0.1), (0.0, -0.1)]
+  nudges.any(((across, down)) => @covers(at(point.x + across, point.y + down)))
+}
+
+// The points on a fill's border that are neither under an ink line nor behind another part.
+fn unlined(coats: [Coat], fill: Int) -> List<Point> {
+  coats[fill].border().filter(point => not coats[fill + 1..].any(coat => coat.touches(point)))
+}
+
+// Where the gray meets paper with no ink between: at its own edge, or that of a part in front of it.
+pub fn unlined_hair(face: Face) -> List<Point> {
+  coats = coats_of(face)
+  var points = unlined(coats, hair)
+  for fill in hair + 1..coats.size {
+    if coats[fill].paint != :paper { continue }
+    points += unlined(coats, fill).filter(point => {
+      coats[..fill].last_where(coat => coat.covers(point))?.paint == :wash
+    })
+  }
+
+  points
+}
+
+pub fn unlined_ears(face: Face) -> List<Point> { unlined(coats_of(face), ears) }
+
+// The ends of the ears' lines that stop short of the head.
+pub fn loose_ear_ends(face: Face) -> List<Point> {
+  fill = coats_of(face)[head]
+  ends = Ink(face).ears.flat_map(ear => [ear.spine[0], ear.spine[ear.spine.size - 1]].list())
+  ends.filter(end => not fill.covers(end))
 }

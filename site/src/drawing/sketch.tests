@@ -3,7 +3,7 @@ import ../crowd { average_of }
 import ../face { Feature }
 import ../helpers { Dials, dialed, face_with }
 import ../reading { first_crowd }
-import ./loupe { are_eyes_whole }
+import ./loupe { are_eyes_whole, loose_ear_ends, unlined_ears, unlined_hair }
 import ./ruler { Ink, distance, is_mouth_on_head, lines_in }
 
 test "every feature shows in the ink and in the tracing" {
@@ -153,6 +153,7 @@ fn in_assembly(seat: Int, amount: caricature.Amount) -> Face {
   exaggerate(first_crowd()[seat], average_of(first_crowd()), amount)
 }
 
+const crayon = 4
 const foolscap = 18
 
 test "Minister Foolscap's nose doesn't cut through an eye" {
@@ -176,6 +177,28 @@ test "nothing is painted over any face's eyes" (dials: Dials) {
 test "the eyes are whole with them and the nose at any mix of their limits" {
   middle = [Feature.eye_size, :eye_gap, :nose_length, :nose_width]
   expect mixes_of_limits(Face.usual(), middle).count(face => are_eyes_whole(face)) == 81
+}
+
+test "the hair beside a narrow jaw has an ink line" {
+  face = each(
+    in_assembly(crayon, 120),
+    in_assembly(crayon, 200),
+    face_with([(:hair_length, 1500), (:jaw_width, 450), (:chin_length, 650)]),
+  )
+
+  expect_to_scale(face)
+  expect unlined_hair(face) == []
+}
+
+test "large ears meet the head above a narrow jaw, and keep their size" {
+  face = face_with([
+    (:ear_size, 800), (:face_width, 1600), (:jaw_width, 450), (:nose_length, 200),
+    (:hair_length, 200),
+  ])
+
+  expect_to_scale(face)
+  expect loose_ear_ends(face) == []
+  expect unlined_ears(face) == []
 }
 
 test "a larger ear stands further out, and a larger eye opens wider" {
