@@ -201,6 +201,31 @@ test "large ears meet the head above a narrow jaw, and keep their size" {
   expect unlined_ears(face) == []
 }
 
+fn is_finished(face: Face) -> Bool {
+  (unlined_hair(face) + unlined_ears(face) + loose_ear_ends(face)).is_empty()
+}
+
+test "every face's hair and ears are lined wherever they show" (dials: Dials) {
+  set_time_limit(120s)
+  face = dialed(dials)
+  expect unlined_hair(face) == []
+  expect unlined_ears(face) == []
+  expect loose_ear_ends(face) == []
+}
+
+test "the hair and the ears are lined with the head's shape at any mix of its limits" {
+  set_time_limit(120s)
+
+  // One set places the jaw, and the other the hairline.
+  shaping = each(
+    [Feature.jaw_width, :nose_length, :chin_length],
+    [Feature.hair_height, :forehead, :brow_height],
+  )
+
+  faces = mixes_of_limits(Face.usual(), shaping[..] + [:face_width, :hair_length, :ear_size])
+  expect faces.count(face => is_finished(face)) == 729
+}
+
 test "a larger ear stands further out, and a larger eye opens wider" {
   small = Ink(face_with([(:ear_size, 340), (:eye_size, 200)]))
   large = Ink(face_with([(:ear_size, 460), (:eye_size, 260)]))
