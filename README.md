@@ -41,7 +41,7 @@ What's proved is the range that invented faces fall in. In the Assembly, every f
 
 It's also proved that the subject has the same face in every crowd, that at most three different features are picked at once, and that a pick leaves the others alone, except that a fourth replaces the oldest.
 
-The ink, the words, the witness's matches, the map and the percentages are only tested. A ruler reads a portrait's SVG paths, and checks on generated faces that each feature is inked to scale and in the right direction, that the words for it agree, that the mouth stays on the head, that nothing is painted over the eyes' layers, and that the face and any tracing stay on its paper. It's also tested that Tab marks every feature that the pointer can, and that the bar at the top doesn't cover the focus.
+The ink, the words, the witness's matches, the map and the percentages are only tested. A ruler reads a portrait's SVG paths, and checks on generated faces that each feature is inked to scale and in the right direction, that the words for it agree, that the mouth stays on the head, that the nose never covers an eye, that the hair and the ears are lined wherever they show, that each ear's line reaches the head, and that the face and any tracing stay on its paper. It's also tested that Tab marks every feature that the pointer can, and that the bar at the top doesn't cover the focus.
 
 ## Choices and limits
 
@@ -51,6 +51,7 @@ The ink, the words, the witness's matches, the map and the percentages are only 
 - Hair always comes at least halfway down from the crown to the eyes. So very short hair on a very low crown may end lower in a caricature than in the portrait.
 - One width never gives way to another. Cheeks puff out round a mouth that's wider than its jaw, and eyes that are too wide for their face bulge past it.
 - Both eyes are always whole where the nose reaches them, since it passes behind. It keeps its size.
+- The hair and the ears have an ink line wherever their edges show, and those lines end behind the head. Beside a narrow jaw, the hair sweeps up to meet it and an ear's lobe curls in. The blue tracings leave those ends off.
 - The witness names whoever departs from the average in most nearly the same direction as the drawing. That favors caricature by construction, so it illustrates the idea and isn't evidence for it. The page calls it a toy model.
 - A lineup's decoys are the five people whom the witness finds most like its subject.
 - The page stays light on a dark device, since it's ink on paper.

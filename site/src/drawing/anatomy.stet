@@ -150,7 +150,8 @@ pub fn Anatomy.hair(self) -> List<Point> {
   // Short hair has no room to swell at the sides without making a corner.
   side_puff = puff * min(1.0, (@hair_end_y - dome_y) / 70.0)
   symmetric([
-    at(@hair_x() * 0.45, min(@hair_end_y, @chin_y - 14.0)),
+    // Any higher than the brows, and this would leave a hole in the hair above a low forehead.
+    at(@hair_x() * 0.45, @hair_end_y.clamp(@brow_y, @chin_y - 14.0)),
     at(@hair_x() * 0.66, @hair_end_y + 12.0),
     at(@hair_x() - 3.0, @hair_end_y + 4.0),
     at(
@@ -161,6 +162,14 @@ pub fn Anatomy.hair(self) -> List<Point> {
     at(@cheek_x * 0.62 + puff, @hair_top_y * 0.87),
     at(0.0, @hair_top_y),
   ])
+}
+
+// The hair's line with both ends carried up and in to the middle of the head, which hides them
+// however narrow the jaw is.
+pub fn Anatomy.tucked_hair(self) -> List<Point> {
+  edge = @hair()
+  root = at(0.0, max(edge[0].y - edge[0].x, @brow_y))
+  [root] + edge + [root]
 }
 
 // The picture goes down far enough to show long hair lying on the jacket.
@@ -176,6 +185,14 @@ pub fn Anatomy.ear(self) -> List<Point> {
     at(x + 4.0 + size * 0.28, 10.0 + size * 0.3),
     at(x - 4.0, 10.0 + size * 0.5),
   ]
+}
+
+// An ear's line with both ends carried behind the head. They stop between the temple and the cheek,
+// since that's the only stretch where every head is about as wide as its face.
+pub fn Anatomy.tucked_ear(self) -> List<Point> {
+  (rim, x) = (@ear(), @cheek_x * 0.8 - 8.0)
+  (top, bottom) = (-4.0, @outline()[1].y)
+  [at(x, rim[0].y.clamp(top, bottom))] + rim + [at(x, min(rim[4].y, bottom))]
 }
 
 // A positive slant lifts the inner end, which looks worried, and a negative one looks stern.

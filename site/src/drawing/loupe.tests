@@ -61,7 +61,7 @@ fn unlined(coats: [Coat], fill: Int) -> List<Point> {
   coats[fill].border().filter(point => not coats[fill + 1..].any(coat => coat.touches(point)))
 }
 
-// Where the gray meets paper with no ink between: at its own edge, or that of a part in front of it.
+// Where the gray meets paper with no ink between, at its own edge or at a nearer part's.
 pub fn unlined_hair(face: Face) -> List<Point> {
   coats = coats_of(face)
   var points = unlined(coats, hair)

@@ -68,7 +68,7 @@ pub fn winding(edge: [Point], point: Point) -> Int {
   var turns = 0, a = edge[edge.size - 1]
   for b in edge {
     if (a.y > point.y) != (b.y > point.y)
-      and point.x < a.x + (b.x - a.x) * (point.y - a.y) / (b.y - a.y) {
+        and point.x < a.x + (b.x - a.x) * (point.y - a.y) / (b.y - a.y) {
       turns += if b.y > a.y { 1 } else { -1 }
     }
 
@@ -110,6 +110,11 @@ pub fn Stroke.top(self) -> F64 { -greatest(@spine.map(point => -point.y)) }
 
 pub fn Stroke.bottom(self) -> F64 { greatest(@spine.map(point => point.y)) }
 
+// Leaves off some points at each end.
+pub fn Stroke.trimmed(self, count: Int) -> Stroke {
+  Stroke { ..self, spine: @spine[count..@spine.size - count].list() }
+}
+
 // Of each pair, the one on the right of the picture comes first.
 pub data Ink {
   hair: Stroke,
@@ -149,7 +154,7 @@ pub fn Ink.measure(self, feature: Feature) -> F64 {
   (brow_y, parting_y) = ((brow[1].y + brow[2].y) / 2.0, @fringes[0].top())
   match feature {
     :hair_height => parting_y - @hair.top()
-    :hair_length => @hair.bottom()
+    :hair_length => @hair.trimmed(2).bottom()  // From one tip, over the top, to the other.
     :forehead => brow_y - parting_y
     :brow_height => lid.top() - brow_y
     :brow_slant => brow[3].y - brow[0].y  // How far the inner end is above the outer.

@@ -28,15 +28,15 @@ fn brush_pair(points: [Point], width: F64) -> Text {
 }
 
 fn hair(parts: Anatomy) -> List<Layer> {
-  edge = parts.hair()
-  var strokes = [brush(edge, 3.6)].list()
+  (edge, border) = (parts.hair(), parts.tucked_hair())
+  var strokes = [brush(border, 3.6)].list()
   for depth in [0.32, 0.64] {
     strokes.push(brush(strand(parts.long_fringe(), edge[4..8].reversed(), depth), 1.4))
     strokes.push(brush(strand(parts.short_fringe(), edge[7..10].reversed(), depth), 1.2))
     strokes.push(brush_pair(lock(edge, depth), 1.1))
   }
 
-  covered(shape([edge]), strokes, paint: :wash)
+  covered(shape([border]), strokes, paint: :wash)
 }
 
 // A line down the side of the hair, which curls in toward its tip.
@@ -91,9 +91,10 @@ fn neck(parts: Anatomy) -> List<Layer> {
 }
 
 fn ears(parts: Anatomy) -> List<Layer> {
-  rim = parts.ear()
+  (rim, border) = (parts.ear(), parts.tucked_ear())
   fold = strand(List.filled(3, at(rim[0].x + 2.0, 11.0)), rim[1..4], 0.58)
-  covered(shape([rim]) + shape([mirrored(rim)]), [brush_pair(rim, 2.8), brush_pair(fold, 1.6)])
+  fill = shape([border]) + shape([mirrored(border)])
+  covered(fill, [brush_pair(border, 2.8), brush_pair(fold, 1.6)])
 }
 
 fn head(parts: Anatomy) -> List<Layer> {

@@ -119,7 +119,7 @@ test "every feature is inked to scale, whatever the others are" (dials: Dials) {
 test "the shortest hair doesn't stick up above the lowest crown" {
   smallest = face_with(Feature.all.map(feature => (feature, -9999)))
   hair = Ink(smallest).hair
-  expect hair.top() == hair.spine[6].y
+  expect hair.top() == hair.spine[7].y
   expect_to_scale(smallest)
 }
 
@@ -261,7 +261,10 @@ test "the hair, the ears, the head, the eyes and the nose are filled out to thei
 test "the tracing of a face lies on its ink" (dials: Dials) {
   ink = Ink(dialed(dials))
   traced = lines_in(tracing(dialed(dials)))
-  strokes = [ink.outline, ink.hair, ink.nose, ink.lips].list() + ink.fringes + ink.ears + ink.brows
+
+  // A tracing hides nothing, so it leaves off the ends that the ink tucks behind the head.
+  tucked = ([ink.hair] + ink.ears).map(stroke => stroke.trimmed(1))
+  strokes = [ink.outline, ink.nose, ink.lips].list() + ink.fringes + ink.brows + tucked
   expect traced.size == strokes.size + 2
   for stroke in strokes {
     expect traced.any(points => are_together(points, stroke.spine))
