@@ -201,6 +201,32 @@ test "large ears meet the head above a narrow jaw, and keep their size" {
   expect unlined_ears(face) == []
 }
 
+fn measuring(measures: [Int]) -> Face {
+  face_with(Feature.all.map(feature => (feature, measures[Int(feature)])))
+}
+
+test "the jaw's line is unbroken against the hair, under a wide frown" {
+  face = measuring([62, 1950, 328, 160, 11, 75, 355, 236, 880, 759, 472, 444, 848, -170, 894, 140])
+  expect unlined_hair(face) == []
+}
+
+test "the line round the shortest hair has no hole from a lock, or from a tight corner" {
+  face = measuring(
+    each(
+      [12, 0, 194, 19, 53, 5, 391, 213, 404, 1458, 594, 303, 267, -55, 712, 379],
+      [273, 0, 60, 10, -123, 5, 70, 78, 80, 988, 850, 70, 120, -170, 1710, 140],
+    )
+  )
+
+  expect unlined_hair(face) == []
+}
+
+test "the collar is lined where it lies on the hair" {
+  face =
+    measuring([542, 1683, 841, 214, 156, 135, 228, 551, 329, 620, 241, 452, 288, 127, 1230, 851])
+  expect unlined_hair(face) == []
+}
+
 fn is_finished(face: Face) -> Bool {
   (unlined_hair(face) + unlined_ears(face) + loose_ear_ends(face)).is_empty()
 }
@@ -216,10 +242,11 @@ test "every face's hair and ears are lined wherever they show" (dials: Dials) {
 test "the hair and the ears are lined with the head's shape at any mix of its limits" {
   set_time_limit(120s)
 
-  // One set places the jaw, and the other the hairline.
+  // These place the jaw, the hairline and the corners of the mouth, which the cheeks go round.
   shaping = each(
     [Feature.jaw_width, :nose_length, :chin_length],
     [Feature.hair_height, :forehead, :brow_height],
+    [Feature.mouth_width, :smile, :chin_length],
   )
 
   faces = mixes_of_limits(Face.usual(), shaping[..] + [:face_width, :hair_length, :ear_size])
