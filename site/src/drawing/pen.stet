@@ -16,13 +16,23 @@ fn heading(points: [Point], index: Int) -> Point {
   points[min(index + 1, points.size - 1)].moved(points[max(index - 1, 0)], -1.0)
 }
 
+// How far along a heading a curve's control point goes.
+fn pull(ahead: Point, span: Point, is_taut: Bool) -> F64 {
+  if not is_taut { return 1.0 / 6.0 }
+  min(1.0 / 6.0, 0.7 * span.x.hypot(span.y) / max(ahead.x.hypot(ahead.y), 0.001))
+}
+
 // A Catmull-Rom spline from the first point, where the pen already is, through all the others.
-fn curves(points: [Point]) -> Text {
+// A taut one never swings so wide on a short span that it loops, which would break a brush stroke.
+fn curves(points: [Point], is_taut: Bool = false) -> Text {
   var path = ""
   for index in 1..points.size {
-    leaving = points[index - 1].moved(heading(points, index - 1), 1.0 / 6.0)
-    arriving = points[index].moved(heading(points, index), -1.0 / 6.0)
-    path.add("C{leaving.written()} {arriving.written()} {points[index].written()}")
+    (from, to) = (points[index - 1], points[index])
+    (start, end) = (heading(points, index - 1), heading(points, index))
+    span = to.moved(from, -1.0)
+    leaving = from.moved(start, pull(start, span, is_taut))
+    arriving = to.moved(end, -pull(end, span, is_taut))
+    path.add("C{leaving.written()} {arriving.written()} {to.written()}")
   }
 
   path
@@ -31,10 +41,11 @@ fn curves(points: [Point]) -> Text {
 pub fn line(points: [Point]) -> Text { "M{points[0].written()}{curves(points)}" }
 
 // A closed shape, with a corner wherever one edge meets the next.
-pub fn shape(edges: [List<Point>]) -> Text {
+pub fn shape(edges: [List<Point>], is_taut: Bool = false) -> Text {
   var path = ""
   for index, edge in edges {
-    path.add("{if index == 0 { "M" } else { "L" }}{edge[0].written()}{curves(edge)}")
+    path.add(if index == 0 { "M" } else { "L" })
+    path.add("{edge[0].written()}{curves(edge, is_taut: is_taut)}")
   }
 
   path + "Z"
@@ -42,7 +53,7 @@ pub fn shape(edges: [List<Point>]) -> Text {
 
 // The outline of a stroke that's `width` across in the middle and comes nearly to a point at each
 // end. Every outline winds the same way, so strokes that cross in one path leave no hole.
-pub fn brush(points: [Point], width: F64) -> Text {
+pub fn brush(points: [Point], width: F64, is_taut: Bool = false) -> Text {
   var left = List<Point>(), right = List<Point>()
   for index, point in points {
     along = F64(index) / F64(points.size - 1)
@@ -53,7 +64,7 @@ pub fn brush(points: [Point], width: F64) -> Text {
     right.push(point.moved(at(-ahead.y, ahead.x), reach))
   }
 
-  shape([left, right.reversed()])
+  shape([left, right.reversed()], is_taut: is_taut)
 }
 
 pub fn oval(center: Point, across: F64, down: F64) -> Text {

@@ -29,23 +29,27 @@ fn brush_pair(points: [Point], width: F64) -> Text {
 
 fn hair(parts: Anatomy) -> List<Layer> {
   (edge, border) = (parts.hair(), parts.tucked_hair())
-  var strokes = [brush(border, 3.6)].list()
+
+  // Short hair has tight corners, but long hair owes its round tips to a line that swings wide.
+  is_taut = parts.hair_end_y < 0.0
+  var strokes = [brush(border, 3.6, is_taut: is_taut)].list()
   for depth in [0.32, 0.64] {
     strokes.push(brush(strand(parts.long_fringe(), edge[4..8].reversed(), depth), 1.4))
     strokes.push(brush(strand(parts.short_fringe(), edge[7..10].reversed(), depth), 1.2))
     strokes.push(brush_pair(lock(edge, depth), 1.1))
   }
 
-  covered(shape([border]), strokes, paint: :wash)
+  covered(shape([border], is_taut: is_taut), strokes, paint: :wash)
 }
 
-// A line down the side of the hair, which curls in toward its tip.
+// A line down the side of the hair, which curls in toward its tip. It mustn't double back in short
+// hair, where the twist would cut a hole in the line round the edge.
 fn lock(edge: [Point], depth: F64) -> List<Point> {
   (tip, corner, side) = (edge[1], edge[2], edge[3])
   inward = 0.66 + depth * 0.36
   [
     at(tip.x + depth * 10.0, tip.y - 4.0),
-    at(corner.x * inward, corner.y - 8.0),
+    at(corner.x * inward, max(corner.y - 8.0, (corner.y + side.y) / 2.0)),
     at(side.x * inward, side.y),
   ]
 }
@@ -77,7 +81,7 @@ fn neck(parts: Anatomy) -> List<Layer> {
   (x, y) = (neck_x(parts), parts.chin_y)
   side = [at(x, parts.mouth_y), at(x, y - 12.0), at(x + 1.0, y)].list()
   neckline = [at(x + 1.0, y - 3.0), at(x * 0.6, y + 8.0), at(0.0, y + 13.0)]
-  collar = [at(x + 2.0, y - 2.0), at(x + 1.0, y + 11.0), at(x * 0.62, y + 24.0)].list()
+  collar = [side[2], at(x + 1.0, y + 11.0), at(x * 0.62, y + 24.0)].list()
   covered(
     shape([
       side,
@@ -97,11 +101,12 @@ fn ears(parts: Anatomy) -> List<Layer> {
   covered(fill, [brush_pair(border, 2.8), brush_pair(fold, 1.6)])
 }
 
+// The head's lines are taut, since a puffed cheek can come within millimeters of the jaw's corner.
 fn head(parts: Anatomy) -> List<Layer> {
-  covered(shape([parts.outline(), parts.short_fringe(), parts.long_fringe()]), [
-    brush(parts.outline(), 3.8),
-    brush(parts.short_fringe(), 2.6),
-    brush(parts.long_fringe(), 3.0),
+  covered(shape([parts.outline(), parts.short_fringe(), parts.long_fringe()], is_taut: true), [
+    brush(parts.outline(), 3.8, is_taut: true),
+    brush(parts.short_fringe(), 2.6, is_taut: true),
+    brush(parts.long_fringe(), 3.0, is_taut: true),
     mouth(parts),
   ])
 }
