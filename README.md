@@ -50,7 +50,7 @@ The ink, the words, the witness's matches, the map and the percentages are only 
 - Each feature has limits to what can be drawn. Exaggeration stops there, and the slider's chapter says when it has.
 - Hair always comes at least halfway down from the crown to the eyes. So very short hair on a very low crown may end lower in a caricature than in the portrait.
 - One width never gives way to another. Cheeks puff out round a mouth that's wider than its jaw, and eyes that are too wide for their face bulge past it.
-- Both eyes are always whole where the nose reaches them, since it passes behind. It keeps its size.
+- A nose that reaches an eye passes behind it, and keeps its size. A low, heavy or steep brow can still overlap an eye.
 - The hair and the ears have an ink line wherever their edges show, and those lines end behind the head. Beside a narrow jaw, the hair sweeps up to meet it and an ear's lobe curls in. The blue tracings leave those ends off.
 - The witness names whoever departs from the average in most nearly the same direction as the drawing. That favors caricature by construction, so it illustrates the idea and isn't evidence for it. The page calls it a toy model.
 - A lineup's decoys are the five people whom the witness finds most like its subject.

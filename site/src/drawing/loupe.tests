@@ -19,7 +19,8 @@ fn Coat.reaches_into(self, other: Coat) -> Bool {
   @edges.any(edge => edge.any(point => other.covers(point)))
 }
 
-// Whether the whites, the lids and the pupils have nothing painted over them.
+// Whether the whites, the lids and the pupils have nothing painted over them. It can't see a brow
+// that overlaps them, since the brows share their layer.
 pub fn are_eyes_whole(face: Face) -> Bool {
   // The first arcs are the pupils. The whites are just under them, and the glints just over.
   pupils = sketch.layers(face).find_where(layer => layer.path.has('A')) else panic("no pupils")

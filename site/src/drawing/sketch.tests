@@ -170,7 +170,7 @@ test "a short, wide nose leaves large, close eyes whole, and keeps its width" {
   expect are_eyes_whole(face)
 }
 
-test "nothing is painted over any face's eyes" (dials: Dials) {
+test "no later layer is painted over any face's eyes" (dials: Dials) {
   expect are_eyes_whole(dialed(dials))
 }
 
