@@ -2,7 +2,7 @@
 
 An essay that you play with, in which a political cartoonist teaches her stand-in to find a likeness before the deadline.
 
-Read it from the top. Pick a subject from a crowd of invented faces, watch their average emerge, and guess what's unusual about your subject. Drag a slider to stretch those differences, or go through the average to the opposite face. See a stock big nose lose the likeness, change the crowd, and exaggerate only three features. Then pick the subject out of a lineup, and download your sketch.
+Read it from the top. Pick a subject from a crowd of invented faces, watch their average emerge, and guess what's unusual about your subject. Drag a slider to stretch those differences, or go through the average to the opposite face. See a stock big nose lose the likeness, change the crowd, and exaggerate only three features. Pick the subject out of a lineup. Then draw new sitters against the clock, have them marked, and download your sketches.
 
 It's a web page with no server, written in Stet. Stet's pages are experimental, and this one has been tried only in Chromium. These commands need Node 22.15 or later.
 
@@ -43,14 +43,35 @@ It's also proved that the subject has the same face in every crowd, that at most
 
 The ink, the words, the witness's matches, the map and the percentages are only tested. A ruler reads a portrait's SVG paths, and checks on generated faces that each feature is inked to scale and in the right direction, that the words for it agree, that the mouth stays on the head, that the nose never covers an eye, that the hair and the ears are lined wherever they show, that each ear's line reaches the head, and that the face and any tracing stay on its paper. It's also tested that Tab marks every feature that the pointer can, and that the bar at the top doesn't cover the focus.
 
+## On deadline
+
+In chapter 9, a job brings a sitter from the current crowd, seat by seat, skipping the essay's subject. The reader picks up to three features, and pushes each by up to four notches either way. A notch is the feature's scatter. The job is filed when she says so, or after 60 seconds unless she took it with "No clock".
+
+Each pushed feature gets the first mark that fits, going by its slider. A feature's weight is the squared figure that orders the ranking.
+
+| Mark | When | It earns |
+|-|-|-|
+| Stock | The essay calls it ordinary in the sitter | nothing |
+| Backward | It's pushed against the way that the sitter differs from the mean | minus its weight |
+| Timid | It's pushed one notch | half its weight |
+| Caught | Otherwise | its weight |
+
+The score is her total as a percentage of the top three's weights, with halves rounded up, and never below 0. The drawing runs if it scores at least 50 and the witness names the sitter. The last six drawings hang as clippings, and a tally counts them all. Changing the crowd or the subject, or inventing a crowd, closes the critique and drops an open job.
+
+These must always hold:
+
+- Her drawing differs from the sitter in three features at most, and a feature at 0 is exactly the sitter's.
+- A job is filed once at most, and its clipping never changes afterward.
+- No drawing outscores the top three, all Caught, which score 100. Reversing a Backward push never lowers the score.
+
 ## Choices and limits
 
-- Nothing is saved. A reload, a new subject or an invented crowd starts the work over, without asking.
+- Nothing is saved. A reload, a new subject or an invented crowd starts the work over, without asking. Only a reload clears the lineup's scores, the clippings, their tally and the place in the order of sitters.
 - The lookalikes may share a build of face, since it's that of one invented person. No other crowd may.
 - Each feature has limits to what can be drawn. Exaggeration stops there, and the slider's chapter says when it has.
 - Hair always comes at least halfway down from the crown to the eyes. So very short hair on a very low crown may end lower in a caricature than in the portrait.
 - One width never gives way to another. Cheeks puff out round a mouth that's wider than its jaw, and eyes that are too wide for their face bulge past it.
-- A nose that reaches an eye passes behind it, and keeps its size. A low, heavy or steep brow can still overlap an eye.
+- A nose that reaches an eye passes behind it, and keeps its size. A low, heavy or steep brow may overlap an eye, where it reads as a scowl.
 - The hair and the ears have an ink line wherever their edges show, and those lines end behind the head. Beside a narrow jaw, the hair sweeps up to meet it and an ear's lobe curls in. The blue tracings leave those ends off.
 - The witness names whoever departs from the average in most nearly the same direction as the drawing. That favors caricature by construction, so it illustrates the idea and isn't evidence for it. The page calls it a toy model.
 - A lineup's decoys are the five people whom the witness finds most like its subject.
