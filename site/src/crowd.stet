@@ -115,10 +115,19 @@ fn highest_first(scores: [Int]) -> List<Feature> {
   Feature.all.sorted_by(feature => -scores[Int(feature)])
 }
 
+// Within half a standard deviation of the mean, nobody would remark on a feature.
+pub fn is_ordinary(face: Face, crowd: Crowd, feature: Feature) -> Bool {
+  unusualness(face, crowd, feature) < million / 4
+}
+
+pub fn is_below_mean(face: Face, crowd: Crowd, feature: Feature) -> Bool {
+  offset(face, crowd, feature) < 0
+}
+
 // Standard deviations above the mean, or below it if negative.
 pub fn deviations(face: Face, crowd: Crowd, feature: Feature) -> F64 {
   distance = (F64(unusualness(face, crowd, feature)) / F64(million)).sqrt()
-  if offset(face, crowd, feature) < 0 { -distance } else { distance }
+  if is_below_mean(face, crowd, feature) { -distance } else { distance }
 }
 
 // The percentage of all that's unusual about a face that lies in the chosen features.

@@ -60,3 +60,23 @@ pub fn likeness(drawing: Face, member: Face, crowd: [Face]) -> F64 {
 
   product / (drawing_squares * member_squares).sqrt()
 }
+
+// The mark for a slider that isn't at 0, and what it earns.
+pub fn marked(sitter: Face, crowd: [Face], feature: Feature, notches: Int) -> (Text, F64) {
+  figure = score(sitter, crowd, feature)
+  weight = figure * figure
+  if figure.abs() < 0.5 { return ("Stock", 0.0) }
+  if figure * F64(notches) < 0.0 { return ("Backward", -weight) }
+  if notches.abs() == 1 { ("Timid", weight / 2.0) } else { ("Caught", weight) }
+}
+
+// A job's score before it's rounded.
+pub fn job_score(sitter: Face, crowd: [Face], sliders: [(Feature, Int)]) -> F64 {
+  var total = 0.0
+  for (feature, notches) in sliders {
+    if notches != 0 { total += marked(sitter, crowd, feature, notches).1 }
+  }
+
+  best = ranking(sitter, crowd)[..3].sum(feature => score(sitter, crowd, feature).powi(2))
+  max(0.0, 100.0 * total / best)
+}

@@ -1,5 +1,5 @@
 // How the essay puts measurements into words.
-import ./crowd { Crowd, deviations }
+import ./crowd { Crowd, is_below_mean, is_ordinary }
 import ./face { Face, Feature }
 
 // What a feature is called when it's below the average, and when it's above.
@@ -22,14 +22,10 @@ table extremes(feature: Feature) -> (Str, Str) {
   :chin_length => ("short chin", "long chin")
 }
 
-// Within this many standard deviations of the mean, nobody would remark on a feature.
-const unremarkable = 0.5
-
 pub fn describe(face: Face, crowd: Crowd, feature: Feature) -> Text {
-  distance = deviations(face, crowd, feature)
-  if distance.abs() < unremarkable { return "ordinary {feature.label.lower_ascii()}" }
+  if is_ordinary(face, crowd, feature) { return "ordinary {feature.label.lower_ascii()}" }
   (below, above) = extremes(feature)
-  if distance < 0.0 { below } else { above }
+  if is_below_mean(face, crowd, feature) { below } else { above }
 }
 
 pub fn listed(phrases: [Text]) -> Text {
