@@ -8,6 +8,7 @@ import ./chapters/nose_chapter { NoseChapter }
 import ./chapters/scene_chapter { SceneChapter }
 import ./chapters/strokes_chapter { StrokesChapter }
 import ./chapters/lineup_chapter { LineupChapter }
+import ./chapters/deadline_chapter { DeadlineChapter }
 import ./chapters/closing { Closing }
 import ./chapters/opening { Opening }
 
@@ -27,6 +28,7 @@ view Page() {
       <SceneChapter/>
       <StrokesChapter/>
       <LineupChapter/>
+      <DeadlineChapter/>
       <Closing/>
     </main>
   </div>

@@ -2,8 +2,10 @@
 import ./caricature { Amount }
 import ./cast { Scene, Seat }
 import ./crowd
+import ./draft { Notches }
 import ./face { Face, Feature }
 import ./guess { Guess }
+import ./newsroom { Newsroom }
 import ./picks { Picks, most_picks }
 import ./witness { Witness }
 import ./words
@@ -16,6 +18,7 @@ pub var seed = first_seed
 pub var seat = first_seat
 pub var scene = Scene.assembly
 pub var guess = Guess()
+pub var newsroom = Newsroom()
 
 // Until the reader chooses what to exaggerate, it's the top three in whichever crowd is current.
 var own_strokes: Picks? = none
@@ -71,4 +74,20 @@ pub fn toggle_stroke(feature: Feature) {
   var chosen = @strokes
   chosen.toggle(feature)
   @own_strokes = chosen
+}
+
+pub fn take_job(is_timed: Bool) { @newsroom.take_job(@people, @scene, @seat, is_timed) }
+
+pub fn toggle_job_feature(feature: Feature) {
+  :open(job) = @newsroom.stage else return
+  var draft = copy job.draft
+  draft.toggle(feature)
+  @newsroom.revise(draft)
+}
+
+pub fn push_job_feature(feature: Feature, notches: Notches) {
+  :open(job) = @newsroom.stage else return
+  var draft = copy job.draft
+  draft.push(feature, notches)
+  @newsroom.revise(draft)
 }

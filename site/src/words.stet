@@ -3,7 +3,7 @@ import ./crowd { Crowd, is_below_mean, is_ordinary }
 import ./face { Face, Feature }
 
 // What a feature is called when it's below the average, and when it's above.
-table extremes(feature: Feature) -> (Str, Str) {
+pub table extremes(feature: Feature) -> (Str, Str) {
   :hair_height => ("flat hair", "tall hair")
   :hair_length => ("short hair", "long hair")
   :forehead    => ("low forehead", "high forehead")

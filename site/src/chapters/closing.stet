@@ -12,7 +12,7 @@ fn download_sketch() {
 }
 
 pub view Closing() {
-  <Chapter id="closing" number={9} title="Pin this above the desk">
+  <Chapter id="closing" number={10} title="Pin this above the desk">
     <div class="plate note">
       <figure>
         <Portrait face={desk.quick_sketch} label="Your sketch of {desk.subject.name}"/>

@@ -4,11 +4,8 @@
 .tile b { font: 600 1.05rem/1.2 var(--serif) }
 .tile :global(.portrait) { max-width: 12rem; margin: auto 0 0.3rem; padding-top: 0.4rem }
 .verdict { text-align: center }
-.company { display: grid; grid-template-columns: repeat(12, minmax(0, 1fr)) }
-.subject { border-radius: 6px; outline: 2px solid var(--red); background: var(--red-wash) }
 
 @media (width < 44rem) {
   .scenes { grid-template-columns: repeat(2, minmax(0, 1fr)) }
   .tile { font-size: 0.8rem }
-  .company { grid-template-columns: repeat(6, minmax(0, 1fr)) }
 }

@@ -7,6 +7,7 @@ import ../face { feature_count }
 import ../picks { most_picks }
 import ../words
 import ./chapter { Chapter }
+import ./company { Company }
 
 pub view SceneChapter() {
   <Chapter id="scene" number={6} title="Unusual compared with whom?">
@@ -20,11 +21,7 @@ pub view SceneChapter() {
         for scene in Scene.all { <SceneCard scene={scene}/> }
       </div>
       <p class="verdict" role="status">{desk.scene.description} " " {comparison()}</p>
-      <div class="company" role="img" aria-label="{desk.subject.name} in {desk.scene.label}">
-        for seat, face in desk.faces key seat {
-          <div class.subject={seat == desk.seat}><Portrait face={face}/></div>
-        }
-      </div>
+      <Company ringed={desk.seat}/>
     </div>
     <p>
       "So look at who else will be in your cartoon, and at who your readers see every day. That's "

@@ -1,0 +1,2 @@
+.verdict { outline: none; text-align: center; text-wrap: balance }
+.actions { justify-content: center; gap: 0.6rem 1.25rem }

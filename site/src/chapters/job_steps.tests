@@ -1,0 +1,39 @@
+// Helpers for working a job on the page.
+import test_tabs { BrowserTab, css, open_tab }
+import ../face { Face, Feature }
+import ../helpers { Pushes }
+import ../reading { first_crowd }
+
+// Senator Paperclip's top three, each pushed two notches the right way.
+pub const good_likeness: Pushes = [(:hair_length, 2), (:face_width, 2), (:forehead, -2)]
+
+pub fn paperclip_with(changes: [(Feature, Int)]) -> Face {
+  var made = first_crowd()[0]
+  for (feature, value) in changes { made.set(feature, value) }
+  made
+}
+
+pub fn good_drawing() -> Face {
+  paperclip_with([(:hair_length, 1446), (:face_width, 1654), (:forehead, 95)])
+}
+
+pub fn first_job() -> BrowserTab {
+  tab = open_tab("/")
+  tab.click("Take a job")
+  tab
+}
+
+pub fn slider(feature: Feature) -> Text { css("#push-{feature.name} input") }
+
+pub fn pick(tab: BrowserTab, feature: Feature) {
+  tab.click(css("#job button", text: feature.label))
+}
+
+pub fn draw(tab: BrowserTab, pushes: Pushes) {
+  for (feature, notches) in pushes {
+    pick(tab, feature)
+    tab.type(slider(feature), "{notches}")
+  }
+}
+
+pub fn sitter(tab: BrowserTab) -> Text { tab.texts(css("#job .sitter figcaption")).join("") }
