@@ -91,3 +91,5 @@ pub fn push_job_feature(feature: Feature, notches: Notches) {
   draft.push(feature, notches)
   @newsroom.revise(draft)
 }
+
+pub fn file_job() { @newsroom.file() }

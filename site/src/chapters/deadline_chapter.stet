@@ -1,6 +1,8 @@
 import ../desk
+import ../job { Critique, passing_score }
 import ../newsroom { Stage }
 import ./chapter { Chapter }
+import ./critique_sheet { CritiqueSheet, verdict }
 import ./job_board { JobBoard }
 
 pub view DeadlineChapter() {
@@ -8,6 +10,11 @@ pub view DeadlineChapter() {
 
   fn take_job() {
     desk.take_job(false)
+    go_to_message()
+  }
+
+  fn file_job() {
+    desk.file_job()
     go_to_message()
   }
 
@@ -19,9 +26,10 @@ pub view DeadlineChapter() {
       " It runs if I give it 50 out of 100 or better, and the witness knows who it is."
     </p>
     <div id="job" class="plate stack">
-      <p id="job-message" class="verdict" role="status" tabindex="-1">{message(@stage)}</p>
+      <p id="job-message" class="verdict" role="status" tabindex="-1"><Message stage={@stage}/></p>
+      if @stage is :filed(critique) { <CritiqueSheet critique={critique}/> }
       if @stage is :open(job) {
-        <JobBoard job={job}/>
+        <JobBoard job={job} on.file={file_job()}/>
       } else {
         <div class="actions">
           <button class="primary" on.click={take_job()}>"Take a job"</button>
@@ -41,9 +49,24 @@ fn go_to_message() {
   Window.scroll_to("job")
 }
 
-fn message(stage: Stage) -> Text {
+view Message(stage: Stage) {
   match stage {
     :open(job) => "{job.sitter().name} is sitting for you."
+    :filed(critique) => {
+      <b class.red={not critique.runs()}>{verdict(critique)}</b> " {reasons(critique)}"
+    }
     else => "The chair is empty. Your sitter will come from {desk.scene.label}."
   }
+}
+
+fn reasons(critique: Critique) -> Text {
+  name = critique.sitter.name
+  if critique.runs() { return "The witness knew {name} at once." }
+  var faults = List<Text>()
+  if not critique.scores_enough() { faults.push("The score is under {passing_score}.") }
+  if not critique.is_recognized() {
+    faults.push("The witness took {name} for {critique.named.name}.")
+  }
+
+  faults.join(" ")
 }

@@ -9,7 +9,7 @@ import ./company { Company }
 import ./feature_picker { FeaturePicker }
 
 // An open job. Nothing here may hint at what's unusual about the sitter.
-pub view JobBoard(job: Job) {
+pub view JobBoard(job: Job, on.file) {
   <div class="board">
     <div class="sheets">
       <div class="trio">
@@ -46,6 +46,7 @@ pub view JobBoard(job: Job) {
           <small class="vacant" aria-hidden="true">"Pick a feature to get its slider."</small>
         }
       </div>
+      <button class="primary" on.click={on.file()}>"File it"</button>
     </div>
     <Company ringed={job.seat}/>
   </div>

@@ -37,3 +37,18 @@ pub fn draw(tab: BrowserTab, pushes: Pushes) {
 }
 
 pub fn sitter(tab: BrowserTab) -> Text { tab.texts(css("#job .sitter figcaption")).join("") }
+
+pub fn file_job(tab: BrowserTab, pushes: Pushes) {
+  tab.click("Take a job")
+  draw(tab, pushes)
+  tab.click("File it")
+}
+
+pub fn message(tab: BrowserTab) -> Text { tab.texts(css("#job-message")).join("") }
+
+pub fn score(tab: BrowserTab) -> Int? { tab.texts(css(".job-score")).join("").to_int() }
+
+pub fn marks(tab: BrowserTab) -> List<Text> {
+  (stamps, traits) = (tab.texts(css("#job .stamp")), tab.texts(css("#job .trait")))
+  List.filled_by(stamps.size, row => "{stamps[row]}: {traits[row]}")
+}
