@@ -1,15 +1,8 @@
-import browser
 import ../desk
-import ../drawing/picture_file
 import ../drawing/portrait { Portrait }
 import ../words
 import ./chapter { Chapter }
-
-fn download_sketch() {
-  name = desk.subject.name
-  picture = picture_file.svg(desk.quick_sketch, "{name}, who doesn't exist")
-  Files.download(File([picture], "{name.lower_ascii().replace(" ", "-")}.svg"))
-}
+import ./download { download_sketch }
 
 pub view Closing() {
   <Chapter id="closing" number={10} title="Pin this above the desk">
@@ -29,7 +22,9 @@ pub view Closing() {
           <li><b>"Leave the rest alone,"</b> " and bring nothing from stock."</li>
         </ol>
         <div class="actions">
-          <button class="primary" on.click={download_sketch()}>"Download the sketch"</button>
+          <button class="primary" on.click={download_sketch(desk.quick_sketch, desk.subject.name)}>
+            "Download the sketch"
+          </button>
           <a class="button" href="#crowd">"Draw someone else"</a>
         </div>
       </div>

@@ -12,7 +12,7 @@ test "the top three, all Caught, score 100 and run, and the critique stays until
   expect marks(tab) == ["Caught: long hair", "Caught: wide face", "Caught: low forehead"]
   expect score(tab) == 100
     and message(tab) == "It runs. The witness knew Senator Paperclip at once."
-  expect tab.is_focused(css("#job-message"))
+  expect tab.is_focused(css("#job-message")) and tab.is_visible("1 of 1 ran.")
 
   faces = first_crowd()
   mine = model.stretched(faces[0], faces, 120, chosen: [:hair_length, :face_width, :forehead])
@@ -81,4 +81,5 @@ test "an untouched job misses three, and a good score is spiked if the witness i
   ]
   expect score(tab) == 62
     and message(tab) == "Spiked. The witness took Mayor Scribble for Minister Nib."
+  expect tab.is_visible("0 of 3 ran.")
 }

@@ -2,6 +2,7 @@ import ../desk
 import ../job { Critique, passing_score }
 import ../newsroom { Stage }
 import ./chapter { Chapter }
+import ./clippings { Clippings }
 import ./critique_sheet { CritiqueSheet, verdict }
 import ./job_board { JobBoard }
 
@@ -36,6 +37,7 @@ pub view DeadlineChapter() {
         </div>
       }
     </div>
+    <Clippings/>
     <p>
       "You'll push something backward sooner or later. I still do. Have a good look at the stranger "
       "it makes, and take the next job."
