@@ -45,16 +45,22 @@ pub fn drawn(amount: Amount) -> Face { caricature.exaggerate(@subject.face, @ave
 pub fn choose_subject(chosen: Seat) {
   if chosen == @seat { return }
   @seat = chosen
+  @newsroom.interrupt(:changed_subject)
   start_afresh()
 }
 
-pub fn choose_scene(chosen: Scene) { @scene = chosen }
+pub fn choose_scene(chosen: Scene) {
+  if chosen == @scene { return }
+  @scene = chosen
+  @newsroom.interrupt(:changed_crowd)
+}
 
 pub fn next_subject() { choose_subject((@seat + 1) % crowd.crowd_size) }
 
 pub fn invent_crowd() {
   // Adding at least one makes sure that the crowd is new.
   @seed += 1 + Random.below(1_000_000)
+  @newsroom.interrupt(:invented_crowd)
   start_afresh()
 }
 

@@ -1,6 +1,6 @@
 import ../desk
 import ../job { Critique, passing_score }
-import ../newsroom { Stage }
+import ../newsroom { Stage, Upset }
 import ./chapter { Chapter }
 import ./clippings { Clippings }
 import ./critique_sheet { CritiqueSheet, verdict }
@@ -53,12 +53,20 @@ fn go_to_message() {
 
 view Message(stage: Stage) {
   match stage {
+    :waiting => "The chair is empty. Your sitter will come from {desk.scene.label}."
     :open(job) => "{job.sitter().name} is sitting for you."
     :filed(critique) => {
       <b class.red={not critique.runs()}>{verdict(critique)}</b> " {reasons(critique)}"
     }
-    else => "The chair is empty. Your sitter will come from {desk.scene.label}."
+    :dropped(upset) => "You {deed(upset)}, so that job was dropped, unmarked."
+    :closed(upset) => "You {deed(upset)}, so I've closed that critique. Its clipping is below."
   }
+}
+
+table deed(upset: Upset) -> Str {
+  :changed_crowd   => "changed the crowd"
+  :changed_subject => "changed the essay's subject"
+  :invented_crowd  => "invented a new crowd"
 }
 
 fn reasons(critique: Critique) -> Text {
