@@ -1,3 +1,5 @@
+import browser
+import page
 import ../desk
 import ../job { Critique, passing_score }
 import ../newsroom { Stage, Upset }
@@ -7,10 +9,11 @@ import ./critique_sheet { CritiqueSheet, verdict }
 import ./job_board { JobBoard }
 
 pub view DeadlineChapter() {
+  var is_untimed = false
   live stage = desk.newsroom.stage
 
   fn take_job() {
-    desk.take_job(false)
+    desk.take_job(not @is_untimed)
     go_to_message()
   }
 
@@ -30,10 +33,11 @@ pub view DeadlineChapter() {
       <p id="job-message" class="verdict" role="status" tabindex="-1"><Message stage={@stage}/></p>
       if @stage is :filed(critique) { <CritiqueSheet critique={critique}/> }
       if @stage is :open(job) {
-        <JobBoard job={job} on.file={file_job()}/>
+        <JobBoard job={job} on.file={file_job()} on.run_out={file_at_zero()}/>
       } else {
         <div class="actions">
           <button class="primary" on.click={take_job()}>"Take a job"</button>
+          <label><input type="checkbox" checked={edit @is_untimed}/>"No clock"</label>
         </div>
       }
     </div>
@@ -49,6 +53,31 @@ pub view DeadlineChapter() {
 fn go_to_message() {
   Window.focus("job-message")
   Window.scroll_to("job")
+}
+
+// She may be anywhere in the essay by now, and is only taken to the verdict if she's at the job.
+action file_at_zero() {
+  queue if running
+
+  is_at_job = is_in_sight("#job .hers") and not page.exists(":focus:not(#job *)")
+  is_past_job = box_of("#job").y < 0.0 or page.exists("#closing:focus-within")
+  closing_top = box_of("#closing").y
+  desk.file_job()
+  if is_at_job {
+    Window.scroll_into_view("job-message")
+    Window.focus("job-message")
+  } else if is_past_job {
+    // The chapter's height changes above her, and a browser doesn't always make up for that.
+    await next_draw()
+    window.scroll_by(top: box_of("#closing").y - closing_top, behavior: :instant)
+  }
+}
+
+fn box_of(selector: Str) -> page.Rect { page.rect(selector) else panic("it isn't on the page") }
+
+fn is_in_sight(selector: Str) -> Bool {
+  box = box_of(selector)
+  box_of("aside").height < box.y + box.height / 2.0 < F64(Window.size().1)
 }
 
 view Message(stage: Stage) {

@@ -1,5 +1,6 @@
 /* The faces stay under the bar while she works, so the focus has to clear them too. */
 .sheets { position: sticky; top: 2.9rem; z-index: 1; margin-inline: -0.25rem; padding: 0.4rem 0.25rem; background: var(--paper) }
+.clock { margin: 0; font-size: 1.1rem; font-weight: 700; line-height: 1.3; font-variant-numeric: tabular-nums; text-align: center }
 .trio { gap: 0.25rem; max-width: min(34rem, 64vh) }
 .tools :global(*) { scroll-margin-top: calc(8.5rem + min(14rem, 26vh, 36vw)) }
 figcaption { font-size: 0.9rem }

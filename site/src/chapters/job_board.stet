@@ -6,12 +6,16 @@ import ../job { Job }
 import ../picks { most_picks }
 import ../words
 import ./company { Company }
+import ./countdown { Countdown }
 import ./feature_picker { FeaturePicker }
 
 // An open job. Nothing here may hint at what's unusual about the sitter.
-pub view JobBoard(job: Job, on.file) {
+pub view JobBoard(job: Job, on.file, on.run_out) {
   <div class="board">
     <div class="sheets">
+      <p class="clock">
+        if job.is_timed { <Countdown on.finish={on.run_out()}/> } else { "Take your time" }
+      </p>
       <div class="trio">
         <figure class="average">
           <Portrait face={desk.average}/>

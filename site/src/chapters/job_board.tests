@@ -78,7 +78,7 @@ test "on a phone, the sitter and her drawing stay in sight, and never cover the 
   expect not tab.overflows_horizontally(css("html"))
   tab.focus(slider(:mouth_width))
   for _ in 0..3 + 16 {
-    for place in ["#job .sitter", "#job .hers", "#job :focus"] {
+    for place in ["#job .clock", "#job .sitter", "#job .hers", "#job :focus"] {
       expect is_in_sight(tab, place, height)
     }
 
