@@ -82,3 +82,18 @@ test "the subject never sits, and a former subject does" {
   names = tab.texts(css("#clippings .name"))
   expect names[4] == "Senator Clipboard" and names[0] == "Minister Easel"
 }
+
+test "on a phone, she sees why the bar has ended a job or a critique" {
+  set_time_limit(120s)
+  tab = open_tab("/")
+  tab.set_reduced_motion(true)
+  tab.resize(340, 560)
+  for _ in 0..2 { file_job(tab, []) }
+  if each(false, true) { tab.click("Take a job") }
+  expect not tab.overflows_horizontally(css("html"))
+  tab.focus(css("#job button.primary"))
+  expect tab.bounding_box(css("#job-message")).y < 0.0
+  tab.type("Compare with", "the campaign team")
+  expect tab.bounding_box(css("aside")).height < tab.bounding_box(css("#job-message")).y < 200.0
+  expect tab.is_focused("Compare with")
+}
