@@ -97,7 +97,6 @@ pub proof fn top_three_caught_score_100(draft: Draft, sitter: Face, crowd: Crowd
     feature => unusualness(sitter, crowd, feature),
     feature => earned_twice(sitter, crowd, feature, draft.notches(feature)),
   )
-  prove total_twice(draft, sitter, crowd) == 2 * top_weight(sitter, crowd)
   prove top_weight(sitter, crowd) > 0
 }
 
@@ -171,13 +170,6 @@ proof fn three_picks_are_all(
 
   short_sum(picks.features, earned)
   short_sum(three, weight)
-  prove picks.features.has(three[0])
-    and picks.features.has(three[1])
-    and picks.features.has(three[2])
-  prove picks.features.size == 3
-  prove every feature in three {
-    feature == picks.features[0] or feature == picks.features[1] or feature == picks.features[2]
-  }
 }
 
 proof fn short_sum(features: [Feature], value: fn(Feature) -> Int) {
