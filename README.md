@@ -58,28 +58,34 @@ Each pushed feature gets the first mark that fits, going by its slider. A featur
 
 The score is her total as a percentage of the top three's weights, with halves rounded up, and never below 0. The drawing runs if it scores at least 50 and the witness names the sitter. The last six drawings hang as clippings, and a tally counts them all. Changing the crowd or the subject, or inventing a crowd, closes the critique and drops an open job.
 
-These must always hold:
+**Her drawing differs from the sitter in three features at most, and a feature at 0 is exactly the sitter's.** This is proved of the measurements, for every sitter and every setting of the sliders. It's also proved that a notch adds the scatter as far as can be drawn, and that a feature which isn't picked has no push.
 
-- Her drawing differs from the sitter in three features at most, and a feature at 0 is exactly the sitter's.
-- A job is filed once at most, and its clipping never changes afterward.
-- No drawing outscores the top three, all Caught, which score 100. Reversing a Backward push never lowers the score.
+**A job is filed once at most, and its clipping never changes afterward.** It's proved that filing closes the open job, counts it once, and hangs its drawing, sitter, crowd and score ahead of the five newest clippings, which stay as they were. With no job open, filing does nothing. Taking, drawing or dropping a job is proved to leave the clippings and the tally alone, and a sitter to come from the next seat that isn't the subject's.
+
+**No drawing outscores the top three, all Caught, which score 100. Reversing a Backward push never lowers the score.** These are proved for every sitter, crowd and setting of the sliders, and so are the table of marks, the score's rounding, and the verdict that follows from a score and the witness's answer.
+
+The rest is only tested: the clock, which changes drop a job, that a job gets the current crowd, whom the witness names, the cartoonist's drawing, the critique's list of marks and misses, the downloads, the keyboard, the layout on a phone, and that the focus and the scroll stay put at zero.
 
 ## Choices and limits
 
 - Nothing is saved. A reload, a new subject or an invented crowd starts the work over, without asking. Only a reload clears the lineup's scores, the clippings, their tally and the place in the order of sitters.
 - The lookalikes may share a build of face, since it's that of one invented person. No other crowd may.
-- Each feature has limits to what can be drawn. Exaggeration stops there, and the slider's chapter says when it has.
+- Each feature has limits to what can be drawn. Exaggeration stops there, and chapters 4 and 9 say when it has.
 - Hair always comes at least halfway down from the crown to the eyes. So very short hair on a very low crown may end lower in a caricature than in the portrait.
 - One width never gives way to another. Cheeks puff out round a mouth that's wider than its jaw, and eyes that are too wide for their face bulge past it.
 - A nose that reaches an eye passes behind it, and keeps its size. A low, heavy or steep brow may overlap an eye, where it reads as a scowl.
 - The hair and the ears have an ink line wherever their edges show, and those lines end behind the head. Beside a narrow jaw, the hair sweeps up to meet it and an ear's lobe curls in. The blue tracings leave those ends off.
 - The witness names whoever departs from the average in most nearly the same direction as the drawing. That favors caricature by construction, so it illustrates the idea and isn't evidence for it. The page calls it a toy model.
 - A lineup's decoys are the five people whom the witness finds most like its subject.
+- A dropped job uses up its seat. Choosing the crowd or the subject that's already current drops nothing.
+- A job's clock runs on in a hidden tab. At zero the reader is taken to the verdict only if her drawing is on the screen and the focus isn't outside the job.
+- A job's picker draws no calipers, since the chapter gives no hints.
+- If a sitter is so plain that one of their top three is ordinary, that one is Stock if pushed and Missed if not, and 100 may be out of reach.
 - The page stays light on a dark device, since it's ink on paper.
 - The closing's two citations haven't been checked against the sources.
 
 ## The code
 
-In site/src, `face`, `caricature`, `crowd`, `cast`, `picks`, `guess`, `lineup`, `round` and `witness` are the rules, and have no vars or views. `desk` is the state that the chapters share, drawing/ turns measurements into ink, and chapters/ has the essay. model.tests is the plain model, drawing/ruler.tests is the ruler, and drawing/loupe.tests finds what shows once the layers are painted. Keep them apart from the code that they check.
+In site/src, `face`, `caricature`, `crowd`, `cast`, `picks`, `guess`, `lineup`, `round`, `witness`, `draft`, `marking`, `job` and `newsroom` are the rules, and have no vars or views. `desk` is the state that the chapters share, drawing/ turns measurements into ink, and chapters/ has the essay. model.tests is the plain model, drawing/ruler.tests is the ruler, and drawing/loupe.tests finds what shows once the layers are painted. Keep them apart from the code that they check.
 
-The table of measurements is extra/data_table, and the controls have the starter's look. The ranking is an ordered list and not a data table, since it's a chart whose order mustn't be changed. The crowds aren't widgets/tabs, since all four caricatures have to show at once and the choice affects the whole page.
+The table of measurements is extra/data_table, and the controls have the starter's look. The ranking is an ordered list and not a data table, since it's a chart whose order mustn't be changed. A critique's marks are a list too, of six remarks at most. The crowds aren't widgets/tabs, since all four caricatures have to show at once and the choice affects the whole page.
