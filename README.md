@@ -56,7 +56,7 @@ Each pushed feature gets the first mark that fits, going by its slider. A featur
 | Timid | It's pushed one notch | half its weight |
 | Caught | Otherwise | its weight |
 
-The score is her total as a percentage of the top three's weights, with halves rounded up, and never below 0. The drawing runs if it scores at least 50 and the witness names the sitter. The last six drawings hang as clippings, and a tally counts them all. Changing the crowd or the subject, or inventing a crowd, closes the critique and drops an open job.
+The score is her total as a percentage of the top three's weights, with halves rounded up, and never below 0. The drawing runs if it scores at least 50 and the witness names the sitter. The critique shows her drawing, the cartoonist's, the sitter, the average of the job's crowd, and whoever the witness named. The last six drawings hang as clippings, and a tally counts them all. Changing the crowd or the subject, or inventing a crowd, closes the critique and drops an open job.
 
 **Her drawing differs from the sitter in three features at most, and a feature at 0 is exactly the sitter's.** This is proved of the measurements, for every sitter and every setting of the sliders. It's also proved that a notch adds the scatter as far as can be drawn, and that a feature which isn't picked has no push.
 
@@ -65,6 +65,16 @@ The score is her total as a percentage of the top three's weights, with halves r
 **No drawing outscores the top three, all Caught, which score 100. Reversing a Backward push never lowers the score.** These are proved for every sitter, crowd and setting of the sliders, and so are the table of marks, the score's rounding, and the verdict that follows from a score and the witness's answer.
 
 The rest is only tested: the clock, which changes drop a job, that a job gets the current crowd, whom the witness names, the cartoonist's drawing, the critique's list of marks and misses, the downloads, the keyboard, the layout on a phone, and that the focus and the scroll stay put at zero.
+
+## Lining up a clipping
+
+"Line it up" plays a clipping as a round of chapter 8, with its sitter as the right answer and decoys from the current crowd. It replaces any round that's under way, unscored, and leaves an open job running.
+
+A clipping outlasts its crowd, so its sitter may not be in the current one. Six people from that crowd would then leave no right answer. So the sitter walks in all the same, with five from the current crowd. Anyone there who has the sitter's name is passed over, or the answer could read "No, you picked Senator Paperclip. It was Senator Paperclip."
+
+**The sketch in a clipping's round is exactly the drawing that was filed.**
+
+**Lining up a clipping changes no clipping, no tally and none of the strangers' scores.**
 
 ## Choices and limits
 
@@ -80,6 +90,7 @@ The rest is only tested: the clock, which changes drop a job, that a job gets th
 - A dropped job uses up its seat. Choosing the crowd or the subject that's already current drops nothing.
 - A job's clock runs on in a hidden tab. At zero the reader is taken to the verdict only if her drawing is on the screen and the focus isn't outside the job.
 - A job's picker draws no calipers, since the chapter gives no hints.
+- Marks go by the slider, so +4 earns as much as +2.
 - If a sitter is so plain that one of their top three is ordinary, that one is Stock if pushed and Missed if not, and 100 may be out of reach.
 - The page stays light on a dark device, since it's ink on paper.
 - The closing's two citations haven't been checked against the sources.
