@@ -1,6 +1,6 @@
 // One sitter to draw, and what the cartoonist makes of the drawing.
 import ./cast { Cast, Scene, Seat, faces_of }
-import ./crowd { Crowd }
+import ./crowd { Crowd, average_of }
 import ./draft { Draft }
 import ./face { Face, Feature, Person }
 import ./marking { Mark, Score }
@@ -20,6 +20,7 @@ pub data Remark { key feature: Feature, phrase: Text, mark: Mark? }
 pub data Critique {
   sitter: Person,
   scene: Scene,
+  average: Face,
   drawing: Face,
   cartoonists_drawing: Face,
   remarks: List<Remark>,
@@ -40,6 +41,7 @@ pub fn Job.critique(self) -> Critique {
   Critique {
     sitter,
     scene: @scene,
+    average: average_of(faces),
     drawing,
     cartoonists_drawing: Style.three_features.sketch(sitter.face, faces),
     remarks: remarks_on(@draft, sitter.face, faces),

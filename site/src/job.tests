@@ -25,7 +25,7 @@ test "a pick that's left at 0 has no mark, and is missed if it's in the top thre
   expect remarks.map(it => it.mark) == [some(Mark.backward), none, none]
 }
 
-test "the cartoonist and the witness go by the job's crowd" (
+test "the average, the cartoonist and the witness go by the job's crowd" (
   seed: Int,
   scene: Scene,
   seat: Seat,
@@ -35,6 +35,7 @@ test "the cartoonist and the witness go by the job's crowd" (
   faces = faces_of(people)
   given = Job { people, scene, seat, is_timed: true, draft: draft_of(pushes) }.critique()
   top = model.ranking(faces[seat], faces)
+  expect given.average == model.average(faces)
   expect given.cartoonists_drawing == model.stretched(faces[seat], faces, 120, chosen: top[..3])
   expect given.named == people.max_by(person => model.likeness(given.drawing, person.face, faces))
 }

@@ -1,4 +1,6 @@
-.trio { gap: 0.25rem; width: min(100%, 36rem) }
+.faces { display: grid; gap: 0.5rem; width: min(100%, 36rem); margin-inline: auto }
+.sheets { display: flex; justify-content: center; gap: 0.25rem }
+figure { width: calc((100% - 0.5rem) / 3) }
 .job-score { font-size: 1.6rem }
 
 ul { margin: 0.5rem 0 0; padding: 0 }

@@ -16,20 +16,7 @@ table advice(mark: Mark?) -> Str {
 
 pub view CritiqueSheet(critique: Critique) {
   <div class="critique beside">
-    <div class="trio">
-      <figure class="hers">
-        <Portrait face={critique.drawing} label="Your drawing of {critique.sitter.name}"/>
-        <figcaption class="red">"Yours"</figcaption>
-      </figure>
-      <figure class="mine">
-        <Portrait face={critique.cartoonists_drawing} label="My drawing of {critique.sitter.name}"/>
-        <figcaption>"Mine"</figcaption>
-      </figure>
-      <figure class="named">
-        <Portrait face={critique.named.face}/>
-        <figcaption>"The witness named {critique.named.name}"</figcaption>
-      </figure>
-    </div>
+    <Faces critique={critique}/>
     <div>
       <p class="verdict">"Score: " <b class="job-score">"{critique.score}"</b> " out of 100"</p>
       <ul aria-label="The marks">
@@ -43,6 +30,38 @@ pub view CritiqueSheet(critique: Critique) {
           </li>
         }
       </ul>
+    </div>
+  </div>
+}
+
+// The drawings hang above the faces that they're judged by.
+view Faces(critique: Critique) {
+  live name = critique.sitter.name
+
+  <div class="faces">
+    <div class="sheets">
+      <figure class="hers">
+        <Portrait face={critique.drawing} label="Your drawing of {@name}"/>
+        <figcaption class="red">"Yours"</figcaption>
+      </figure>
+      <figure class="mine">
+        <Portrait face={critique.cartoonists_drawing} label="My drawing of {@name}"/>
+        <figcaption>"Mine"</figcaption>
+      </figure>
+    </div>
+    <div class="sheets">
+      <figure class="average">
+        <Portrait face={critique.average}/>
+        <figcaption class="blue">"The average of {critique.scene.label}"</figcaption>
+      </figure>
+      <figure class="sitter">
+        <Portrait face={critique.sitter.face}/>
+        <figcaption>"The sitter, {@name}"</figcaption>
+      </figure>
+      <figure class="named">
+        <Portrait face={critique.named.face}/>
+        <figcaption>"The witness named {critique.named.name}"</figcaption>
+      </figure>
     </div>
   </div>
 }

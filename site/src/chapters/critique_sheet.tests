@@ -1,8 +1,12 @@
 // The figures here are from the ticket's cases.
 import test_tabs { css, open_tab }
+import ../cast
 import ../model
 import ../reading { first_crowd, shows }
-import ./job_steps { file_job, good_drawing, good_likeness, marks, message, score }
+import ./job_steps {
+  backward_drawing, backward_likeness, delegate_likeness, file_job, good_drawing, good_likeness,
+  marks, message, score,
+}
 
 with test_tabs
 
@@ -56,7 +60,7 @@ test "a low score is spiked, though the witness names the sitter, and each mark 
 
 test "three Backward pushes are spiked for both reasons" {
   tab = open_tab("/")
-  file_job(tab, [(:hair_length, -3), (:face_width, -3), (:forehead, 3)])
+  file_job(tab, backward_likeness)
   expect marks(tab) == ["Backward: long hair", "Backward: wide face", "Backward: low forehead"]
   expect score(tab) == 0 and shows(tab, ".critique .named", first_crowd()[10])
   expect message(tab)
@@ -82,4 +86,49 @@ test "an untouched job misses three, and a good score is spiked if the witness i
   expect score(tab) == 62
     and message(tab) == "Spiked. The witness took Mayor Scribble for Minister Nib."
   expect tab.is_visible("0 of 3 ran.")
+}
+
+test "the critique shows the sitter and the average, though the witness named someone else" {
+  set_time_limit(120s)
+  tab = open_tab("/")
+  tab.set_reduced_motion(true)
+  tab.resize(each(340, 390), 780)
+  file_job(tab, backward_likeness)
+  expect tab.texts(css(".critique figcaption")) == [
+    "Yours",
+    "Mine",
+    "The average of the Assembly",
+    "The sitter, Senator Paperclip",
+    "The witness named Mayor Doodle",
+  ]
+
+  faces = first_crowd()
+  mine = model.stretched(faces[0], faces, 120, chosen: [:hair_length, :face_width, :forehead])
+  for (place, face) in [
+    (".hers", backward_drawing()), (".mine", mine), (".average", model.average(faces)),
+    (".sitter", faces[0]), (".named", faces[10]),
+  ] {
+    expect shows(tab, ".critique {place}", face)
+    (box, plate) = (tab.bounding_box(css(".critique {place}")), tab.bounding_box(css("#job")))
+    expect plate.x < box.x and box.x + box.width < plate.x + plate.width
+    expect not tab.overflows_horizontally(css(".critique {place} figcaption"))
+  }
+
+  expect not tab.overflows_horizontally(css("html"))
+}
+
+test "a critique's average is that of the job's crowd" {
+  tab = open_tab("/")
+  tab.type("Compare with", "the campaign team")
+  file_job(tab, delegate_likeness)
+  faces = cast.faces_of(cast.gather(1, :campaign_team, cast.assembly(1), 5))
+  expect score(tab) == 100 and shows(tab, ".critique .average", model.average(faces))
+  expect shows(tab, ".critique .sitter", faces[0])
+  expect tab.texts(css(".critique figcaption")) == [
+    "Yours",
+    "Mine",
+    "The average of the campaign team",
+    "The sitter, Delegate Paperclip",
+    "The witness named Delegate Paperclip",
+  ]
 }

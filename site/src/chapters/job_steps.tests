@@ -7,6 +7,9 @@ import ../reading { first_crowd }
 // Senator Paperclip's top three, each pushed two notches the right way.
 pub const good_likeness: Pushes = [(:hair_length, 2), (:face_width, 2), (:forehead, -2)]
 
+// The same three, each pushed three notches the wrong way.
+pub const backward_likeness: Pushes = [(:hair_length, -3), (:face_width, -3), (:forehead, 3)]
+
 pub fn paperclip_with(changes: [(Feature, Int)]) -> Face {
   var made = first_crowd()[0]
   for (feature, value) in changes { made.set(feature, value) }
@@ -16,6 +19,13 @@ pub fn paperclip_with(changes: [(Feature, Int)]) -> Face {
 pub fn good_drawing() -> Face {
   paperclip_with([(:hair_length, 1446), (:face_width, 1654), (:forehead, 95)])
 }
+
+pub fn backward_drawing() -> Face {
+  paperclip_with([(:hair_length, 396), (:face_width, 1229), (:forehead, 420)])
+}
+
+// Delegate Paperclip's top three, for the first job in the campaign team.
+pub const delegate_likeness: Pushes = [(:jaw_width, -2), (:nose_length, -2), (:brow_height, 2)]
 
 pub fn first_job() -> BrowserTab {
   tab = open_tab("/")
