@@ -3,6 +3,7 @@ import ./caricature { bold, exaggerate, with_stock_nose }
 import ./cast { Cast, Seat, faces_of }
 import ./crowd { Crowd, average_of, rank }
 import ./face { Face, Person }
+import ./job { Critique }
 import ./lineup { Lineup }
 import ./picks { most_picks }
 import ./witness { Witness }
@@ -24,10 +25,12 @@ pub fn Style.sketch(self, face: Face, faces: Crowd) -> Face {
   }
 }
 
-// `style` is none if the sketch is the reader's own.
+// Where a sketch came from. The reader's own is chapter 7's, of the essay's subject.
+pub type Source = own_sketch | stranger(Style) | clipping
+
 pub type Round {
   pub readonly sketch: Face,
-  pub readonly style: Style?,
+  pub readonly source: Source,
   pub readonly lineup: Lineup,
   pub readonly answer: Size? = none,
 }
@@ -37,9 +40,9 @@ pub type Round {
 pub fn Round.new(people: Cast, seat: Seat, sketch: Face, place: Size) -> Round {
   claim result.lineup.subject == people[seat] and is_full_from(result.lineup, people)
   claim if place < result.lineup.people.size { result.lineup.people[place] == people[seat] }
-  claim result.sketch == sketch and result.style is none and result.answer is none
+  claim result.sketch == sketch and result.source == :own_sketch and result.answer is none
 
-  Round { sketch, style: none, lineup: line_up(people, seat, place) }
+  Round { sketch, source: :own_sketch, lineup: line_up(people, seat, place) }
 }
 
 // The sketch is made here, so that it can't be of one person while the lineup is for another.
@@ -47,10 +50,35 @@ pub fn Round.of_stranger(people: Cast, seat: Seat, style: Style, place: Size) ->
   claim result.lineup.subject == people[seat] and is_full_from(result.lineup, people)
   claim if place < result.lineup.people.size { result.lineup.people[place] == people[seat] }
   claim result.sketch == style.sketch(result.lineup.subject.face, faces_of(people))
-  claim result.style == style and result.answer is none
+  claim result.source == :stranger(style) and result.answer is none
 
   sketch = style.sketch(people[seat].face, faces_of(people))
-  Round { sketch, style, lineup: line_up(people, seat, place) }
+  Round { sketch, source: :stranger(style), lineup: line_up(people, seat, place) }
+}
+
+// A clipping outlasts its crowd, so its sitter may be a visitor among `people`, and may meet a
+// namesake there. A namesake is passed over, since the answer is told by name.
+pub fn Round.of_clipping(people: Cast, clipping: Critique, place: Size) -> Round {
+  spec sitter = clipping.sitter
+  claim result.sketch == clipping.drawing and result.lineup.subject == sitter
+  claim if place < result.lineup.people.size { result.lineup.people[place] == sitter }
+  claim result.source == :clipping and result.answer is none
+  claim result.lineup.people.size
+    == min(6, 1 + people.count(it => it.face != sitter.face and it.name != sitter.name))
+  claim every person in result.lineup.people {
+    person == sitter
+      or (person.name != sitter.name
+        and people.has(person)
+        and result.lineup.people.count(it => it == person) <= people.count(it => it == person))
+  }
+
+  candidates =
+    by_likeness(people, clipping.sitter.face).filter(it => it.name != clipping.sitter.name)
+  Round {
+    sketch: clipping.drawing,
+    source: :clipping,
+    lineup: Lineup(clipping.sitter, candidates, place),
+  }
 }
 
 // Everyone is from the crowd and nobody is copied. There are six, unless nearly all of the crowd
@@ -68,13 +96,13 @@ fn line_up(people: Cast, seat: Seat, place: Size) -> Lineup {
   claim result.subject == people[seat] and is_full_from(result, people)
   claim if place < result.people.size { result.people[place] == people[seat] }
 
-  Lineup(people[seat], by_likeness(people, seat), place)
+  Lineup(people[seat], by_likeness(people, people[seat].face), place)
 }
 
-fn by_likeness(people: Cast, seat: Seat) -> List<Person> {
+fn by_likeness(people: Cast, face: Face) -> List<Person> {
   claim is_permutation(result, people)
 
-  suspects = Witness(faces_of(people)).suspects(people[seat].face)
+  suspects = Witness(faces_of(people)).suspects(face)
   ordered = suspects.map(it => people[it.seat])
   spec seats = suspects.map(it => it.seat)
   prove is_permutation(seats, range_list(0, people.size))

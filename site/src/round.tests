@@ -1,5 +1,8 @@
 import ./cast { Scene, assembly, gather }
+import ./helpers { Pushes, draft_of }
+import ./job { Job }
 import ./lineup { lineup_size }
+import ./model
 
 test "every round has six different people, and just one right answer" (
   seed: Int,
@@ -43,4 +46,47 @@ test "twins are passed over while there's anyone else to stand in" {
   for seat in others + 1..24 { people[seat].face = people[0].face }
   lineup = Round(people, 0, people[0].face, 5).lineup
   expect lineup.people.size == min(6, others + 1) and lineup.people.last() == people[0]
+}
+
+fn clipping_of(people: Cast, scene: Scene, seat: Seat, pushes: Pushes) -> Critique {
+  Job { people, scene, seat, is_timed: true, draft: draft_of(pushes) }.critique()
+}
+
+test "in its own crowd, a clipping has the lineup of any other round" (
+  seed: Int,
+  scene: Scene,
+  seat: Seat,
+  pushes: Pushes,
+  place: u8,
+) {
+  people = gather(seed, scene, assembly(seed), 5)
+  round = Round.of_clipping(people, clipping_of(people, scene, seat, pushes), place % 6)
+  expect round.sketch == draft_of(pushes).drawing(people[seat].face)
+  expect round.lineup == Round.of_stranger(people, seat, :portrait, place % 6).lineup
+}
+
+test "in any crowd, a clipping's sitter stands with the five most alike who have other names" (
+  seed: u8,
+  is_invented_again: Bool,
+  scenes: (Scene, Scene),
+  subject: Seat,
+  seat: Seat,
+  pushes: Pushes,
+) {
+  clipping = clipping_of(gather(seed, scenes.0, assembly(seed), 5), scenes.0, seat, pushes)
+  later_seed = Int(seed) + Int(is_invented_again)
+  people = gather(later_seed, scenes.1, assembly(later_seed), subject)
+  others = people.filter(it => it.name != clipping.sitter.name)
+  decoys = others.sorted_by(it => -model.likeness(clipping.sitter.face, it.face, faces_of(people)))
+  round = Round.of_clipping(people, clipping, 0)
+  expect round.sketch == clipping.drawing and round.lineup.people == [clipping.sitter] + decoys[..5]
+}
+
+test "a sitter's namesake is passed over, however alike they are" {
+  var people = assembly(1)
+  clipping = clipping_of(people, :assembly, 0, [])
+  people[0].face.set(:smile, clipping.sitter.face.of(:smile) + 1)
+  lineup = Round.of_clipping(people, clipping, 0).lineup
+  expect lineup.people.size == 6 and lineup.people[0] == clipping.sitter
+  expect not lineup.people.has(people[0])
 }

@@ -9,9 +9,9 @@ pub view LineupChapter() {
   var outcomes: List<Outcome> = []
   var is_unhurried = false
 
-  // The reader already knows their own subject, so only strangers count.
+  // The reader already knows their own subject and their sitters, so only strangers count.
   fn record(round: Round) {
-    style = round.style else return
+    :stranger(style) = round.source else return
     @outcomes.push(Outcome { style, is_won: round.is_won() })
   }
 

@@ -3,7 +3,7 @@ import ../crowd { crowd_size }
 import ../desk
 import ../drawing/portrait { Portrait }
 import ../lineup { lineup_size }
-import ../round { Round, Style }
+import ../round { Round, Source, Style }
 
 const glance = 1.5s
 
@@ -105,7 +105,15 @@ fn message(round: Round?, is_glancing: Bool) -> Text {
   current = round else return "The sketch is face down. Turn it over when you're ready."
   place = current.answer else return if is_glancing { "Look quickly…" } else { "Who was that?" }
   name = current.lineup.subject.name
-  how = current.style?.confession else "That was your own sketch."
+  how = confession(current.source)
   if current.is_won() { return "Yes, it's {name}. {how}" }
   "No, you picked {current.lineup.people[place].name}. It was {name}. {how}"
+}
+
+fn confession(source: Source) -> Text {
+  match source {
+    :own_sketch => "That was your own sketch."
+    :stranger(style) => style.confession
+    :clipping => "That was your clipping."
+  }
 }
