@@ -5,8 +5,9 @@ import ./crowd
 import ./draft { Notches }
 import ./face { Face, Feature }
 import ./guess { Guess }
-import ./newsroom { Newsroom }
+import ./newsroom { Newsroom, Upset }
 import ./picks { Picks, most_picks }
+import ./round { Round }
 import ./witness { Witness }
 import ./words
 
@@ -19,6 +20,7 @@ pub var seat = first_seat
 pub var scene = Scene.assembly
 pub var guess = Guess()
 pub var newsroom = Newsroom()
+pub var round: Round? = none
 
 // Until the reader chooses what to exaggerate, it's the top three in whichever crowd is current.
 var own_strokes: Picks? = none
@@ -45,14 +47,14 @@ pub fn drawn(amount: Amount) -> Face { caricature.exaggerate(@subject.face, @ave
 pub fn choose_subject(chosen: Seat) {
   if chosen == @seat { return }
   @seat = chosen
-  @newsroom.interrupt(:changed_subject)
+  interrupt(:changed_subject)
   start_afresh()
 }
 
 pub fn choose_scene(chosen: Scene) {
   if chosen == @scene { return }
   @scene = chosen
-  @newsroom.interrupt(:changed_crowd)
+  interrupt(:changed_crowd)
 }
 
 pub fn next_subject() { choose_subject((@seat + 1) % crowd.crowd_size) }
@@ -60,8 +62,14 @@ pub fn next_subject() { choose_subject((@seat + 1) % crowd.crowd_size) }
 pub fn invent_crowd() {
   // Adding at least one makes sure that the crowd is new.
   @seed += 1 + Random.below(1_000_000)
-  @newsroom.interrupt(:invented_crowd)
+  interrupt(:invented_crowd)
   start_afresh()
+}
+
+// A job, its critique and a round of the lineup all end with their crowd or subject.
+fn interrupt(upset: Upset) {
+  @newsroom.interrupt(upset)
+  @round = none
 }
 
 // What the reader made of the last face says nothing about the next.
@@ -80,6 +88,13 @@ pub fn toggle_stroke(feature: Feature) {
   var chosen = @strokes
   chosen.toggle(feature)
   @own_strokes = chosen
+}
+
+pub fn start_round(next: Round) { @round = next }
+
+// Returns the round if this is its first answer.
+pub fn answer_round(place: Size) -> Round? {
+  if edit @round is some(current) and current.give_answer(place) { @round } else { none }
 }
 
 pub fn take_job(is_timed: Bool) { @newsroom.take_job(@people, @scene, @seat, is_timed) }

@@ -23,7 +23,7 @@ pub view LineupChapter() {
       " whom I'll draw in four ways by turns."
     </p>
     <div class="plate stack">
-      // A round that's under way is dropped if its crowd goes.
+      // The game forgets its last stranger when the crowd goes.
       <LineupGame
         key="{desk.seed} {desk.seat} {desk.scene.name}"
         style={Style.all[@outcomes.size % Style.all.size]}

@@ -7,20 +7,19 @@ import ../round { Round, Source, Style }
 
 const glance = 1.5s
 
+action start(next: Round) {
+  restart if running
+
+  desk.start_round(next)
+  Window.focus("lineup-message")
+  await sleep(glance)
+}
+
 // `style` is how the next stranger will be drawn.
 pub view LineupGame(style: Style, is_unhurried: Bool, on.finish: Round) {
-  var round: Round? = none
   var last_stranger = desk.seat
   live is_glancing = start.running and not is_unhurried
-  live is_open = @round is some(current) and current.answer is none
-
-  action start(next: Round) {
-    restart if running
-
-    @round = next
-    Window.focus("lineup-message")
-    await sleep(glance)
-  }
+  live is_open = desk.round is some(current) and current.answer is none
 
   fn line_up_subject() {
     start(Round(desk.people, desk.seat, desk.quick_sketch, Random.below(lineup_size)))
@@ -34,17 +33,15 @@ pub view LineupGame(style: Style, is_unhurried: Bool, on.finish: Round) {
   }
 
   fn answer(place: Size) {
-    var current = @round else return
-    if not current.give_answer(place) { return }
+    answered = desk.answer_round(place) else return
     start.stop()
-    @round = current
-    on.finish(current)
+    on.finish(answered)
     Window.focus("lineup-message")
   }
 
   <div class="briefing">
     <figure class="sketch">
-      if @round is some(current) and (@is_glancing or is_unhurried or not @is_open) {
+      if desk.round is some(current) and (@is_glancing or is_unhurried or not @is_open) {
         <Portrait face={current.sketch} label="The sketch"/>
       } else {
         <div class="portrait face-down" aria-hidden="true">"?"</div>
@@ -52,14 +49,14 @@ pub view LineupGame(style: Style, is_unhurried: Bool, on.finish: Round) {
     </figure>
     <div class="stack">
       <p id="lineup-message" class="verdict" role="status" tabindex="-1">
-        {message(@round, @is_glancing)}
+        {message(desk.round, @is_glancing)}
       </p>
       <div class="actions">
-        <button class.primary={@round is none} disabled={@is_open} on.click={line_up_subject()}>
+        <button class.primary={desk.round is none} disabled={@is_open} on.click={line_up_subject()}>
           "Test my sketch"
         </button>
         <button
-          class.primary={@round is not none}
+          class.primary={desk.round is not none}
           disabled={@is_open}
           on.click={line_up_stranger()}
         >
@@ -69,7 +66,7 @@ pub view LineupGame(style: Style, is_unhurried: Bool, on.finish: Round) {
     </div>
   </div>
   <div class="wall" role="group" aria-label="The lineup">
-    if @round is some(current) and not @is_glancing {
+    if desk.round is some(current) and not @is_glancing {
       for place, _ in current.lineup.people key place {
         <Standing round={current} place={place} on.choose={answer(place)}/>
       }
