@@ -14,3 +14,4 @@ li {
 }
 
 .outcome { margin-top: auto; padding-block: 0.3rem 0.4rem }
+.actions { flex-direction: column; align-items: stretch; gap: 0.4rem }

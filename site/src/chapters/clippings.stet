@@ -3,6 +3,7 @@ import ../drawing/portrait { Portrait }
 import ../job { Critique }
 import ./critique_sheet { verdict }
 import ./download { download_sketch }
+import ./lineup_game { line_up_clipping }
 
 pub view Clippings() {
   live filed = desk.newsroom.filed_count
@@ -34,6 +35,12 @@ view Clipping(critique: Critique) {
       "Score {critique.score}. " <b class.red={not critique.runs()}>{verdict(critique)}</b>
     </span>
     <div class="actions">
+      <button
+        aria-label="Line it up: your drawing of {@name}"
+        on.click={line_up_clipping(critique)}
+      >
+        "Line it up"
+      </button>
       <button aria-label="Download {@name}" on.click={download_sketch(critique.drawing, @name)}>
         "Download"
       </button>

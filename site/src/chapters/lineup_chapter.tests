@@ -1,27 +1,13 @@
-import test_tabs { BrowserTab, css, open_tab, wait }
+import test_tabs { css, open_tab, wait }
 import ../caricature { exaggerate, with_stock_nose }
 import ../cast { Scene, assembly, faces_of, gather }
 import ../crowd { average_of, rank }
-import ../face { Face, Person }
+import ../face { Face }
 import ../model
 import ../reading { easel, first_crowd, shows }
+import ./lineup_steps { count_named, message, numbers_of, unhurried }
 
 with test_tabs
-
-const unhurried = "No hurry: leave the sketch face up"
-
-// The numbers, from 1, under which this face stands.
-fn numbers_of(tab: BrowserTab, face: Face) -> List<Int> {
-  [1, 2, 3, 4, 5, 6].filter(number => shows(tab, ".wall button:nth-child({number})", face))
-}
-
-// How many of these people have a placard, once the round is over.
-fn count_named(tab: BrowserTab, people: [Person]) -> Int {
-  names = tab.texts(css(".wall .placard"))
-  people.count(person => names.has(person.name))
-}
-
-fn message(tab: BrowserTab) -> Text { tab.texts(css("#lineup-message"))[0] }
 
 test "the sketch shows for a moment, and then the subject is in the lineup once" {
   tab = open_tab("/")

@@ -1,7 +1,9 @@
+import browser
 import ../cast { Seat }
 import ../crowd { crowd_size }
 import ../desk
 import ../drawing/portrait { Portrait }
+import ../job { Critique }
 import ../lineup { lineup_size }
 import ../round { Round, Source, Style }
 
@@ -13,6 +15,12 @@ action start(next: Round) {
   desk.start_round(next)
   Window.focus("lineup-message")
   await sleep(glance)
+}
+
+pub fn line_up_clipping(clipping: Critique) {
+  // The page usually scrolls smoothly, which would use up much of the glance.
+  document.element("#lineup .briefing").scroll_into_view(block: :start, behavior: :instant)
+  start(Round.of_clipping(desk.people, clipping, Random.below(lineup_size)))
 }
 
 // `style` is how the next stranger will be drawn.

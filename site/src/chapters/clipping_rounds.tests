@@ -1,0 +1,150 @@
+// Rounds that start from a clipping. The names and figures are from the ticket's cases.
+import test_tabs { BrowserTab, css, open_tab, wait }
+import ../cast { assembly, gather }
+import ../face { Face }
+import ../model
+import ../reading { easel, first_crowd, shows }
+import ./job_steps {
+  backward_drawing, backward_likeness, delegate_likeness, file_job, good_drawing, good_likeness,
+}
+import ./lineup_steps { message, numbers_of, unhurried }
+
+with test_tabs
+
+const no_scores: List<Text> = ["–", "–", "–", "–"]
+
+const paperclips_lineup: List<Text> = [
+  "Governor Thumbtack", "Judge Charcoal", "Mayor Doodle", "Senator Clipboard", "Senator Paperclip",
+  "Senator Pastel",
+]
+
+fn button_for(name: Str) -> Text { "Line it up: your drawing of {name}" }
+
+fn with_good_clipping() -> BrowserTab {
+  tab = open_tab("/")
+  file_job(tab, good_likeness)
+  tab
+}
+
+fn pick(tab: BrowserTab, face: Face) {
+  [number] = numbers_of(tab, face) else panic("that face isn't there exactly once")
+  tab.click("No. {number}")
+}
+
+// Who in the first Assembly is in the lineup, going by their faces.
+fn members_standing(tab: BrowserTab) -> List<Text> {
+  assembly(1).filter(it => not numbers_of(tab, it.face).is_empty()).map(it => it.name).sorted()
+}
+
+fn expect_full_glance(tab: BrowserTab, sketch: Face) {
+  expect tab.is_focused(css("#lineup-message"))
+  wait(1450ms)
+  expect shows(tab, ".sketch", sketch) and tab.count(css(".wall button")) == 0
+  wait(100ms)
+  expect tab.count(css(".sketch svg")) == 0 and tab.count(css(".wall button")) == 6
+}
+
+test "a clipping is played as a round, which changes nothing in chapter 9 or the scores" {
+  set_time_limit(120s)
+  tab = with_good_clipping()
+  chapter = tab.texts(css("#deadline"))
+  tab.press_in(button_for("Senator Paperclip"), each("enter", "space"))
+  expect_full_glance(tab, good_drawing())
+  expect members_standing(tab) == paperclips_lineup
+  pick(tab, first_crowd()[0])
+  expect message(tab) == "Yes, it's Senator Paperclip. That was your clipping."
+  expect tab.texts(css(".scores dd")) == no_scores and tab.texts(css("#deadline")) == chapter
+  expect tab.count(css(".critique")) == 1 and tab.is_visible("1 of 1 ran.")
+  expect shows(tab, "#clippings", good_drawing())
+}
+
+test "a spiked drawing can be lined up again and again, face up, with its sitter anywhere" {
+  set_time_limit(120s)
+  tab = open_tab("/")
+  file_job(tab, backward_likeness)
+  tab.click(unhurried)
+  tab.click(button_for("Senator Paperclip"))
+  wait(5s)
+  expect shows(tab, ".sketch", backward_drawing()) and members_standing(tab) == paperclips_lineup
+  pick(tab, first_crowd()[10])
+  expect message(tab)
+    == "No, you picked Mayor Doodle. It was Senator Paperclip. That was your clipping."
+
+  var places = Set<List<Int>>()
+  for _ in 0..6 {
+    tab.click(button_for("Senator Paperclip"))
+    places.add(numbers_of(tab, first_crowd()[0]))
+    pick(tab, first_crowd()[0])
+    expect message(tab) == "Yes, it's Senator Paperclip. That was your clipping."
+  }
+
+  expect places.size > 1 and tab.texts(css("#clippings .outcome")) == ["Score 0. Spiked."]
+  expect tab.texts(css(".scores dd")) == no_scores and tab.is_visible("0 of 1 ran.")
+}
+
+test "one clipping's round replaces another's, and has a full glance of its own" {
+  set_time_limit(120s)
+  tab = with_good_clipping()
+  file_job(tab, [(:jaw_width, 3), (:ear_size, -2)])
+  tab.click(button_for("Senator Clipboard"))
+  wait(2s)
+  expect members_standing(tab) == [
+    "Governor Thumbtack", "Judge Charcoal", "Judge Stencil", "Minister Easel", "Senator Clipboard",
+    "Senator Paperclip",
+  ]
+
+  is_in_mid_glance = each(false, true)
+  if is_in_mid_glance {
+    tab.click(button_for("Senator Clipboard"))
+    wait(1s)
+  }
+
+  tab.click(button_for("Senator Paperclip"))
+  expect_full_glance(tab, good_drawing())
+  expect members_standing(tab) == paperclips_lineup
+}
+
+test "a stranger's round is replaced unscored, and the other rounds go on as before" {
+  set_time_limit(120s)
+  tab = with_good_clipping()
+  tab.click("Try a stranger")
+  wait(each(1s, 2s))
+  tab.click(button_for("Senator Paperclip"))
+  expect_full_glance(tab, good_drawing())
+  tab.click("No. 1")
+  expect tab.texts(css(".scores dd")) == no_scores
+
+  tab.click("Try a stranger")
+  wait(2s)
+  tab.click("No. 1")
+  expect message(tab).ends_with("That was a full caricature.")
+  scores: List<Text> = ["{Int(message(tab).starts_with("Yes"))} of 1", "–", "–", "–"]
+  expect tab.texts(css(".scores dd")) == scores
+
+  tab.click("Test my sketch")
+  top = model.ranking(easel(), first_crowd())
+  expect_full_glance(tab, model.stretched(easel(), first_crowd(), 120, chosen: top[..3]))
+  pick(tab, easel())
+  expect message(tab) == "Yes, it's Minister Easel. That was your own sketch."
+  expect tab.texts(css(".scores dd")) == scores
+}
+
+test "a delegate's clipping is lined up among the campaign team" {
+  set_time_limit(120s)
+  tab = open_tab("/")
+  tab.type("Compare with", "the campaign team")
+  file_job(tab, delegate_likeness)
+  tab.click(button_for("Delegate Paperclip"))
+  delegate = gather(1, :campaign_team, assembly(1), 5)[0].face
+  var drawn = copy delegate
+  drawn.set(:jaw_width, 471)
+  drawn.set(:nose_length, 120)
+  drawn.set(:brow_height, 271)
+  expect_full_glance(tab, drawn)
+  pick(tab, delegate)
+  expect message(tab) == "Yes, it's Delegate Paperclip. That was your clipping."
+  expect tab.texts(css(".wall .placard")).sorted() == [
+    "Delegate Foolscap", "Delegate Gouache", "Delegate Notepad", "Delegate Paperclip",
+    "Delegate Stapler", "Delegate Stencil",
+  ]
+}
