@@ -1,13 +1,13 @@
 // Rounds that start from a clipping. The names and figures are from the ticket's cases.
-import test_tabs { BrowserTab, css, open_tab, wait }
-import ../cast { assembly, gather }
+import test_tabs { BrowserTab, css, open_tab, role, wait }
+import ../cast { Scene, Seat, assembly, gather }
 import ../face { Face }
 import ../model
 import ../reading { easel, first_crowd, shows }
 import ./job_steps {
   backward_drawing, backward_likeness, delegate_likeness, file_job, good_drawing, good_likeness,
 }
-import ./lineup_steps { message, numbers_of, unhurried }
+import ./lineup_steps { count_named, message, numbers_of, unhurried }
 
 with test_tabs
 
@@ -147,4 +147,93 @@ test "a delegate's clipping is lined up among the campaign team" {
     "Delegate Foolscap", "Delegate Gouache", "Delegate Notepad", "Delegate Paperclip",
     "Delegate Stapler", "Delegate Stencil",
   ]
+}
+
+test "a sitter from an earlier crowd stands once, with five from the current one" {
+  set_time_limit(120s)
+  scene = Scene.all[each(1..4)]
+  tab = with_good_clipping()
+  tab.type("Compare with", scene.label)
+  tab.click(button_for("Senator Paperclip"))
+  expect_full_glance(tab, good_drawing())
+  pick(tab, first_crowd()[0])
+  expect message(tab) == "Yes, it's Senator Paperclip. That was your clipping."
+  expect count_named(tab, gather(1, scene, assembly(1), 5)) == 5
+}
+
+test "a clipping can be lined up after a new subject or a new crowd, which drop its round" {
+  set_time_limit(120s)
+  tab = with_good_clipping()
+  tab.click(button_for("Senator Paperclip"))
+  wait(1s)
+  tab.click(each("Senator Paperclip", "Mayor Doodle", "Invent a new crowd"))
+  expect tab.count(css(".sketch svg")) == 0
+  wait(2s)
+  expect tab.count(css(".wall button")) == 0
+
+  tab.click(button_for("Senator Paperclip"))
+  expect_full_glance(tab, good_drawing())
+  pick(tab, first_crowd()[0])
+  expect message(tab) == "Yes, it's Senator Paperclip. That was your clipping."
+}
+
+// The new contestant is rolled from the same dice as the sitter, and so is very like them.
+test "a contestant doesn't meet their namesake from the next subject's contest" {
+  set_time_limit(120s)
+  tab = open_tab("/")
+  tab.type("Compare with", "the lookalike contest")
+  file_job(tab, [])
+  tab.click("Show me another face")
+  tab.click(unhurried)
+  tab.click(button_for("Contestant Paperclip"))
+  pick(tab, gather(1, :lookalikes, assembly(1), 5)[0].face)
+  expect message(tab) == "Yes, it's Contestant Paperclip. That was your clipping."
+  expect Set.of(tab.texts(css(".wall .placard"))).size == 6
+}
+
+// A test's steps only see where a scroll ends. slow/glance.py watches the frames in between.
+test "the whole sketch is in sight below the bar for the whole glance" {
+  set_time_limit(240s)
+  (width, height) = each((390, 780), (340, 560), (667, 340), (1280, 800))
+  tab = open_tab("/")
+  tab.resize(width, height)
+  file_job(tab, [])
+  expect not tab.overflows_horizontally(css("html"))
+  tab.click(button_for("Senator Paperclip"))
+  expect tab.is_focused(css("#lineup-message"))
+  for pause in [0ms, 50ms, 450ms, 950ms] {
+    wait(pause)
+    (box, bar) = (tab.bounding_box(css(".sketch svg")), tab.bounding_box(css("aside")))
+    expect bar.y + bar.height <= box.y and box.y + box.height <= F64(height)
+  }
+}
+
+test "an open job runs on, and is filed at zero without disturbing the round" {
+  set_time_limit(240s)
+  (width, height) = each((390, 780), (1280, 1600))
+  tab = with_good_clipping()
+  tab.resize(width, height)
+  tab.click("Take a job")
+  wait(10s)
+  tab.click(button_for("Senator Paperclip"))
+  before = tab.bounding_box(css("#lineup-message")).y
+  wait(49s)
+  expect tab.texts(role(:timer)) == ["1 second left"] and tab.is_visible("1 of 1 ran.")
+  wait(1s)
+  expect tab.is_visible("1 of 2 ran.")
+  wait(1s)
+  expect tab.is_focused(css("#lineup-message"))
+  expect tab.bounding_box(css("#lineup-message")).y == before
+  pick(tab, first_crowd()[0])
+  expect message(tab) == "Yes, it's Senator Paperclip. That was your clipping."
+}
+
+test "a round keeps its drawing when its clipping comes off the wall" {
+  set_time_limit(120s)
+  tab = with_good_clipping()
+  tab.click(unhurried)
+  tab.click(button_for("Senator Paperclip"))
+  for _ in 0..6 { file_job(tab, []) }
+  expect not tab.is_visible(button_for("Senator Paperclip"))
+  expect shows(tab, ".sketch", good_drawing()) and members_standing(tab) == paperclips_lineup
 }

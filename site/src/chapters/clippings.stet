@@ -3,7 +3,7 @@ import ../drawing/portrait { Portrait }
 import ../job { Critique }
 import ./critique_sheet { verdict }
 import ./download { download_sketch }
-import ./lineup_game { line_up_clipping }
+import ./lineup_game
 
 pub view Clippings() {
   live filed = desk.newsroom.filed_count
@@ -37,7 +37,7 @@ view Clipping(critique: Critique) {
     <div class="actions">
       <button
         aria-label="Line it up: your drawing of {@name}"
-        on.click={line_up_clipping(critique)}
+        on.click={lineup_game.line_up_clipping(critique)}
       >
         "Line it up"
       </button>

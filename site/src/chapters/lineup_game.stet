@@ -17,10 +17,20 @@ action start(next: Round) {
   await sleep(glance)
 }
 
-pub fn line_up_clipping(clipping: Critique) {
-  // The page usually scrolls smoothly, which would use up much of the glance.
-  document.element("#lineup .briefing").scroll_into_view(block: :start, behavior: :instant)
+pub action line_up_clipping(clipping: Critique) {
+  restart if running
+
   start(Round.of_clipping(desk.people, clipping, Random.below(lineup_size)))
+  jump_to_sketch()
+
+  // If the page was still gliding to her button, the glide's last step lands after the jump.
+  _ = await Window.next_frame()
+  jump_to_sketch()
+}
+
+// The page usually scrolls smoothly, which would use up much of the glance.
+fn jump_to_sketch() {
+  document.element("#lineup .briefing").scroll_into_view(block: :start, behavior: :instant)
 }
 
 // `style` is how the next stranger will be drawn.
