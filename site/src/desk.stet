@@ -90,10 +90,16 @@ pub fn toggle_stroke(feature: Feature) {
   @own_strokes = chosen
 }
 
-pub fn start_round(next: Round) { @round = next }
+pub fn start_round(next: Round) {
+  claim identical(@newsroom, old @newsroom)
+
+  @round = next
+}
 
 // Returns the round if this is its first answer.
 pub fn answer_round(place: Size) -> Round? {
+  claim identical(@newsroom, old @newsroom)
+
   if edit @round is some(current) and current.give_answer(place) { @round } else { none }
 }
 

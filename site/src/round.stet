@@ -128,3 +128,16 @@ pub fn Round.is_won(self) -> Bool {
 
   @answer is some(place) and @lineup.is_subject(place)
 }
+
+pub data Outcome { style: Style, is_won: Bool }
+
+// The reader already knows their own subject and their sitters, so only strangers count.
+pub fn Round.add_to_scores(self, edit outcomes: List<Outcome>) {
+  claim if @source is :stranger(style) {
+    outcomes == old outcomes + [Outcome { style, is_won: @is_won() }]
+  } else {
+    identical(outcomes, old outcomes)
+  }
+
+  if @source is :stranger(style) { outcomes.push(Outcome { style, is_won: @is_won() }) }
+}

@@ -1,19 +1,11 @@
 import ../desk
-import ../round { Round, Style }
+import ../round { Outcome, Style }
 import ./chapter { Chapter }
 import ./lineup_game { LineupGame }
-
-data Outcome { style: Style, is_won: Bool }
 
 pub view LineupChapter() {
   var outcomes: List<Outcome> = []
   var is_unhurried = false
-
-  // The reader already knows their own subject and their sitters, so only strangers count.
-  fn record(round: Round) {
-    :stranger(style) = round.source else return
-    @outcomes.push(Outcome { style, is_won: round.is_won() })
-  }
 
   <Chapter id="lineup" number={8} title="The lineup">
     <p>
@@ -28,7 +20,7 @@ pub view LineupChapter() {
         key="{desk.seed} {desk.seat} {desk.scene.name}"
         style={Style.all[@outcomes.size % Style.all.size]}
         is_unhurried={@is_unhurried}
-        on.finish={record(value)}
+        on.finish={value.add_to_scores(edit @outcomes)}
       />
       <label class="centered">
         <input type="checkbox" checked={edit @is_unhurried}/>"No hurry: leave the sketch face up"
