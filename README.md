@@ -2,12 +2,13 @@
 
 An essay that you play with, in which a political cartoonist teaches her stand-in to find a likeness before the deadline.
 
-Read it from the top. Pick a subject from a crowd of invented faces, watch their average emerge, and guess what's unusual about your subject. Drag a slider to stretch those differences, or go through the average to the opposite face. See a stock big nose lose the likeness, change the crowd, and exaggerate only three features. Pick the subject out of a lineup. Then draw new sitters against the clock, have them marked, and download your sketches.
+Read it from the top. Pick a subject from a crowd of invented faces, watch their average emerge, and guess what's unusual about your subject. Drag a slider to stretch those differences, or go through the average to the opposite face. See a stock big nose lose the likeness, change the crowd, and exaggerate only three features. Pick the subject out of a lineup. Then draw new sitters against the clock, have them marked, put your clippings in front of the lineup, and download your sketches.
 
 It's a web page with no server, written in Stet. Stet's pages are experimental, and this one has been tried only in Chromium. These commands need Node 22.15 or later.
 
     stet run --watch    # serves it at http://127.0.0.1:8080
     stet test           # runs the tests, some of them in Chromium
+    slow/glance.py      # watches the lineup's scroll in Chromium, in real time
     stet prove          # proves the claims
     stet release        # writes the site to site/dist
 
@@ -29,7 +30,7 @@ It's proved that a revealed guess has a mark unless nothing was picked, that the
 
 **Each lineup contains the subject exactly once.** This is proved of every lineup that can be made, and it goes by the measurements, so a twin is left out. It's also proved that:
 
-- A round has six people, all from the crowd that it's given, provided that five of that crowd don't have the subject's face. Nobody stands in it twice unless the crowd has them twice, and the subject stands at the place that it's given. It's only tested that invented crowds have no twins.
+- A round of a stranger or of chapter 7's sketch has six people, all from the crowd that it's given, provided that five of that crowd don't have the subject's face. Nobody stands in it twice unless the crowd has them twice, and the subject stands at the place that it's given. It's only tested that invented crowds have no twins.
 - A stranger's sketch is made from the face of that lineup's subject. How each style draws it is only tested.
 - A round is won exactly when the person picked is its subject. Only the first answer counts, and answering changes nothing else.
 
@@ -64,7 +65,7 @@ The score is her total as a percentage of the top three's weights, with halves r
 
 **No drawing outscores the top three, all Caught, which score 100. Reversing a Backward push never lowers the score.** These are proved for every sitter, crowd and setting of the sliders, and so are the table of marks, the score's rounding, and the verdict that follows from a score and the witness's answer.
 
-The rest is only tested: the clock, which changes drop a job, that a job gets the current crowd, whom the witness names, the cartoonist's drawing, the critique's list of marks and misses, the downloads, the keyboard, the layout on a phone, and that the focus and the scroll stay put at zero.
+The rest is only tested: the clock, which changes drop a job, that a job gets the current crowd, whom the witness names, the cartoonist's drawing, the critique's other faces and its list of marks and misses, the downloads, the keyboard, the layout on a phone, and that the focus and the scroll stay put at zero.
 
 ## Lining up a clipping
 
@@ -72,9 +73,13 @@ The rest is only tested: the clock, which changes drop a job, that a job gets th
 
 A clipping outlasts its crowd, so its sitter may not be in the current one. Six people from that crowd would then leave no right answer. So the sitter walks in all the same, with five from the current crowd. Anyone there who has the sitter's name is passed over, or the answer could read "No, you picked Senator Paperclip. It was Senator Paperclip."
 
-**The sketch in a clipping's round is exactly the drawing that was filed.**
+It's proved that the sitter is that lineup's subject, and stands at the place that's given. The other five are proved to come from the crowd that's given, with neither the sitter's face nor their name, provided that it has five such people. That they're the five most alike, and so the same as in any other round when the sitter is in the crowd, is only tested.
 
-**Lining up a clipping changes no clipping, no tally and none of the strangers' scores.**
+**The sketch in a clipping's round is exactly the drawing that was filed.** It's proved that a round made from a clipping has that clipping's drawing as its sketch, in any crowd, and that answering leaves it alone. It's only tested that each button passes its own clipping, and that the page draws the sketch.
+
+**Lining up a clipping changes no clipping, no tally and none of the strangers' scores.** It's proved that starting or answering a round leaves the clippings, the tally and any job or critique as they were, and that scoring a round adds nothing unless it's a stranger's. It's only tested that the button does nothing more, and that a replaced round isn't scored.
+
+The second and a half, the focus, the keyboard, the message and the sketch's place on the screen are only tested.
 
 ## Choices and limits
 
@@ -87,6 +92,8 @@ A clipping outlasts its crowd, so its sitter may not be in the current one. Six 
 - The hair and the ears have an ink line wherever their edges show, and those lines end behind the head. Beside a narrow jaw, the hair sweeps up to meet it and an ear's lobe curls in. The blue tracings leave those ends off.
 - The witness names whoever departs from the average in most nearly the same direction as the drawing. That favors caricature by construction, so it illustrates the idea and isn't evidence for it. The page calls it a toy model.
 - A lineup's decoys are the five people whom the witness finds most like its subject.
+- "Line it up" jumps to the lineup, where other links glide, so that none of the second and a half is lost. Changing the crowd or the subject drops a clipping's round, as it does any other.
+- A critique always shows five faces, so the sitter is there twice when the witness is right.
 - A dropped job uses up its seat. Choosing the crowd or the subject that's already current drops nothing.
 - A job's clock runs on in a hidden tab. At zero the reader is taken to the verdict only if her drawing is on the screen and the focus isn't outside the job.
 - A job's picker draws no calipers, since the chapter gives no hints.
