@@ -14,33 +14,40 @@ It's a web page with no server, written in Stet. Stet's pages are experimental, 
 
 ## Its rules
 
-The proofs are about numbers. None of them says what a view passes to a rule, or what it draws.
+A face is sixteen measurements, or features. Each has a usual value, and a scatter, which is how far invented faces typically stray from that value.
 
-**With no exaggeration, every feature returns exactly to its original value.** This is proved for every face, average and choice of features. It's also proved that −100% gives the average, that −200% gives the opposite face as far as that can be drawn, and that features which aren't chosen stay as they are. A positive exaggeration never moves a measurement toward the average, and dragging the slider one way never turns a measurement back. The stock nose is proved to change only the nose.
+The proofs cover the rules that work on those numbers. **How the page uses the rules is only tested:** that each control does its own job and no more, that it uses the current crowd, subject or clipping, that the answer is kept when the reader changes something else, and that the right thing is drawn and said. That holds for every rule below. REVIEWS.md lists the bugs that reviews have found.
 
-Those proofs are about the sixteen measurements. It's also proved that the face, the jaw, the mouth, the nose, the eyes and the gap between them are laid out just as wide as they're measured, and tested that the ink follows for all sixteen. There's one exception: very short hair is lengthened on a very low crown, where it would otherwise end above the head.
+**With no exaggeration, every feature returns exactly to its original value.** This is proved for every face, average and choice of features. It's also proved that:
 
-**Distinctive features are ranked by how unusual they are within the current crowd.** Unusual means standard deviations from the crowd's mean, and the subject counts as one of the crowd. For any face and crowd, it's proved that the ranking has each feature once, in order of the square of that figure, rounded down to a millionth, and that ties go from hair to chin. The average is proved to be the mean, to the nearest tenth of a millimeter.
+- −100% gives the average, and −200% gives the opposite face as far as that can be drawn.
+- A positive exaggeration never moves a measurement toward the average, and dragging the slider one way never turns a measurement back.
+- Features that aren't chosen keep their measurements, and the stock nose changes only the nose's.
+- At most three different features are picked at once. A pick leaves the others alone, except that a fourth replaces the oldest.
 
-That the page uses the current crowd is only tested. Tests choose each of the four crowds, read back the chapters that depend on it, and compare them with a plain model of the sums.
+A part that keeps its measurement may still move or look smaller. A longer nose pushes the mouth down, and a face that's too big for its paper is shrunk to fit.
 
-**A guess's mark never changes.** There's one guess for each subject. It's marked against the crowd that's current when the reader presses "Check my eye" or "Just tell me", and in any other crowd the verdict names that one. The ranking and "What stands out" go on following the current crowd, and the ticks stay on her picks.
+The face, the jaw, the mouth, the nose, the eyes and the gap between them are proved to be laid out just as wide as they're measured. That the ink follows all sixteen measurements is only tested, and there's one exception: very short hair is lengthened on a very low crown, where it would otherwise end above the head.
 
-It's proved that a revealed guess has a mark unless nothing was picked, that the mark counts her picks among the three that it's given, and that neither a later pick nor a second reveal changes the guess. It's only tested that the page gives it the current crowd's top three, keeps it when the crowd changes, and words the verdict.
+**Distinctive features are ranked by how unusual they are within the current crowd.** Unusual means standard deviations from the crowd's mean, and the subject counts as one of the crowd. For any face and crowd, it's proved that the ranking has each feature once, most unusual first, and that ties go from hair to chin. It compares the square of that figure, rounded down to a millionth. It's also proved that the average is the mean, to the nearest tenth of a millimeter, and that the subject has the same face in every crowd.
 
-**Each lineup contains the subject exactly once.** This is proved of every lineup that can be made, and it goes by the measurements, so a twin is left out. It's also proved that:
+Tests choose each of the four crowds, read back the chapters that depend on it, and compare them with a plain model of the sums.
 
-- A round of a stranger or of chapter 7's sketch has six people, all from the crowd that it's given, provided that five of that crowd don't have the subject's face. Nobody stands in it twice unless the crowd has them twice, and the subject stands at the place that it's given. It's only tested that invented crowds have no twins.
+**A guess's mark never changes.** The reader has one guess, which lasts until she chooses another subject or invents a crowd. It's marked against the crowd that's current when she presses "Check my eye" or "Just tell me", and in any other crowd the verdict names that one. The ranking and "What stands out" go on following the current crowd, and the ticks stay on her picks.
+
+It's proved that a revealed guess has a mark unless nothing was picked, that the mark counts her picks among the three answers, and that neither a later pick nor a second reveal changes it. That those answers are the current crowd's top three, and that the mark survives a change of crowd, are only tested.
+
+**Each lineup contains the subject exactly once.** This is proved of every lineup that can be made. It goes by the measurements, so a twin is left out. It's also proved that:
+
+- A round with a stranger's sketch or chapter 7's has six different members of one crowd, provided that five of that crowd don't have the subject's face. That invented crowds have no twins is only tested.
 - A stranger's sketch is made from the face of that lineup's subject. How each style draws it is only tested.
-- A round is won exactly when the person picked is its subject. Only the first answer counts, and answering changes nothing else.
+- A round is won exactly when the person picked is its subject. A second answer is ignored, and answering changes nothing else in the round.
 
-That an answer is a place in the lineup is checked at run time. It's only tested that the page gives a round the current crowd and a random place, pairs the reader's own sketch with their subject, draws the lineup and keeps the score.
+That the subject stands in a random place, and that the scoreboard counts each stranger once, are only tested.
 
-**No face represents a real person or an ethnic type.** This is kept by design, and can't be proved. A face is sixteen numbers from a random generator, and there are no photographs or measurements of anyone. Skin, eyelids, lips and hair texture don't vary, every nose is round, and people are named for stationery.
+**No face represents a real person or an ethnic type.** This is kept by design, and can't be proved. A face comes from a random generator, and there are no photographs or measurements of anyone. Skin, eyelids, lips and hair texture don't vary, every nose is round, and people are named for stationery.
 
-What's proved is the range that invented faces fall in. In the Assembly, every feature is within 2.6 times its scatter of the usual value. That range is the same for those who join the subject in the other crowds, with two exceptions. The campaign team and the budget committee may differ in the smile, the brows' height and slant, and the hair's height. The lookalikes gather round the subject's top three features in the Assembly, whichever those are, so they can share a build of face with that one invented person. How faces are spread within the range is only tested: in all four crowds, each feature follows one bell curve, and no two go together.
-
-It's also proved that the subject has the same face in every crowd, that at most three different features are picked at once, and that a pick leaves the others alone, except that a fourth replaces the oldest.
+What's proved is the range that invented faces fall in: every feature is within 2.6 scatters of its usual value, with two exceptions. The campaign team and the budget committee may differ in the smile, the brows' height and slant, and the hair's height. The lookalikes gather round the subject's top three features in the Assembly, whichever those are, so they can share a build of face with that one invented person. How faces are spread within the range is only tested: in all four crowds, each feature follows one bell curve, and no two go together.
 
 The ink, the words, the witness's matches, the map and the percentages are only tested. A ruler reads a portrait's SVG paths, and checks on generated faces that each feature is inked to scale and in the right direction, that the words for it agree, that the mouth stays on the head, that the nose never covers an eye, that the hair and the ears are lined wherever they show, that each ear's line reaches the head, and that the face and any tracing stay on its paper. It's also tested that Tab marks every feature that the pointer can, and that the bar at the top doesn't cover the focus.
 
@@ -61,11 +68,11 @@ The score is her total as a percentage of the top three's weights, with halves r
 
 **Her drawing differs from the sitter in three features at most, and a feature at 0 is exactly the sitter's.** This is proved of the measurements, for every sitter and every setting of the sliders. It's also proved that a notch adds the scatter as far as can be drawn, and that a feature which isn't picked has no push.
 
-**A job is filed once at most, and its clipping never changes afterward.** It's proved that filing closes the open job, counts it once, and hangs its drawing, sitter, crowd and score ahead of the five newest clippings, which stay as they were. With no job open, filing does nothing. Taking, drawing or dropping a job is proved to leave the clippings and the tally alone, and a sitter to come from the next seat that isn't the subject's.
+**A job is filed once at most, and its clipping never changes afterward.** It's proved that filing closes the open job, counts it once, and hangs its drawing, sitter, crowd and score ahead of the five newest clippings, which stay as they were. With no job open, filing does nothing. It's also proved that taking, drawing or dropping a job leaves the clippings and the tally alone, and that each sitter comes from the next seat that isn't the subject's. That the clippings survive a new crowd or subject is only tested.
 
-**No drawing outscores the top three, all Caught, which score 100. Reversing a Backward push never lowers the score.** These are proved for every sitter, crowd and setting of the sliders, and so are the table of marks, the score's rounding, and the verdict that follows from a score and the witness's answer.
+**No drawing outscores the top three, all Caught, which score 100. Reversing a Backward push never lowers the score.** These are proved for every sitter, crowd and setting of the sliders. So are the table of marks, the score's rounding, and the verdict that follows from a score and the witness's answer.
 
-The rest is only tested: the clock, which changes drop a job, that a job gets the current crowd, whom the witness names, the cartoonist's drawing, the critique's other faces and its list of marks and misses, the downloads, the keyboard, the layout on a phone, and that the focus and the scroll stay put at zero.
+The rest is only tested: the clock, which changes drop a job, whom the witness names, the cartoonist's drawing, the critique's other faces and its list of marks and misses, the downloads, the keyboard and the layout on a phone. The focus and the scroll should stay put at zero if she's elsewhere, which is tested for the other chapters but not among the clippings.
 
 ## Lining up a clipping
 
@@ -73,11 +80,11 @@ The rest is only tested: the clock, which changes drop a job, that a job gets th
 
 A clipping outlasts its crowd, so its sitter may not be in the current one. Six people from that crowd would then leave no right answer. So the sitter walks in all the same, with five from the current crowd. Anyone there who has the sitter's name is passed over, or the answer could read "No, you picked Senator Paperclip. It was Senator Paperclip."
 
-It's proved that the sitter is that lineup's subject, and stands at the place that's given. The other five are proved to come from the crowd that's given, with neither the sitter's face nor their name, provided that it has five such people. That they're the five most alike, and so the same as in any other round when the sitter is in the crowd, is only tested.
+It's proved that the sitter is the right answer. The other five are proved to come from the crowd, with neither the sitter's face nor their name, provided that it has five such people. It's only tested that they're the five most alike, and so the same as in any other round when the sitter is in the crowd.
 
-**The sketch in a clipping's round is exactly the drawing that was filed.** It's proved that a round made from a clipping has that clipping's drawing as its sketch, in any crowd, and that answering leaves it alone. It's only tested that each button passes its own clipping, and that the page draws the sketch.
+**The sketch in a clipping's round is exactly the drawing that was filed.** It's proved that a round made from a clipping has that clipping's drawing as its sketch, in any crowd, and that answering leaves it alone.
 
-**Lining up a clipping changes no clipping, no tally and none of the strangers' scores.** It's proved that starting or answering a round leaves the clippings, the tally and any job or critique as they were, and that scoring a round adds nothing unless it's a stranger's. It's only tested that the button does nothing more, and that a replaced round isn't scored.
+**Lining up a clipping changes no clipping, no tally and none of the strangers' scores.** It's proved that starting or answering a round leaves the clippings, the tally and any job or critique as they were, and that only a stranger's round adds to the scores. That a replaced round isn't scored is only tested.
 
 The second and a half, the focus, the keyboard, the message and the sketch's place on the screen are only tested.
 
