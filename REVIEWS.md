@@ -36,3 +36,31 @@ I drove the released site in Chromium, in real time, at widths from 320 to 1500,
 - For 3,840 sitters from all four crowds, through the rules alone, no drawing that pushed the top three by 2, 3 or 4 notches the right way scored 100 and was spiked. The witness knew every caricature at +200%.
 - Double clicks and taps on "Take a job", "File it" and "Line it up", two answers at once, a change of crowd in mid-glance, a guess carried through the crowds, a tab frozen past zero, downloads, Back, and serving from a folder all behaved.
 - About 100 extreme drawings looked whole, by eye.
+
+## 2027-01-09, of 3e7319d
+
+A second look, at what the review above left out. I found one new bug, again in what the screen shows, and no wrong number. The code hasn't changed since that review.
+
+### Bug
+
+**3. Changing the crowd near the foot of an open job throws her down the page, and she never sees that the job was dropped.**
+
+- Input: at 390 by 780, tick "No clock", file a job and take another. Scroll until the job's sheet ends 200 px down the screen, with Senator Paperclip's clipping whole below it. Choose the campaign team in the bar.
+- Right: "You changed the crowd, so that job was dropped, unmarked." comes into sight, or at least the clipping stays where it was. The deadline ticket asked for "a sentence that says why". With a critique open in place of the job, the same steps give both.
+- Seen: the page jumps by 867 px, and the screen shows only chapter 10. The clipping is wholly above the screen, and the sentence is 795 px above it. Nothing in sight says that her drawing has gone.
+- It happened wherever I put the end of the sheet in the top half of the screen, also at 844 by 390 and 1280 by 720. At that last size, with the end at 345 px, she's still at the job: all three faces, the sliders' places and "File it" are in sight. They vanish, and the sentence is 150 px above the screen.
+
+### For the owner to decide
+
+- **On a touch screen, she can be drawing at zero and still miss the verdict.** README.md says that she's taken to it only if the focus isn't outside the job, but dragging a slider by finger doesn't move the focus. At 390 by 780, file two jobs, take a third and pick two features. Line up a clipping and answer. Scroll back until the first slider is 300 px down the screen, drag it, and wait. At zero she's left at the marks, with "Spiked." and its reason 340 px above the screen, and the critique's faces out of sight too. Without the trip to the lineup, she's taken to the verdict. Should a drag count as being at the job?
+- **"Strangers you've recognized" can count someone she has just drawn.** After I filed Senator Paperclip, that sitter was the stranger in 26 of 600 rounds, and each was scored. A clipping's round of the same face isn't. Should sitters be passed over, as the essay's subject is?
+
+### What I tried
+
+I drove the released site in Chromium, with mouse, touch and keyboard.
+
+- For all 24 subjects of three Assemblies, each in all four crowds, chapters 3, 6 and 7 named the same top three. Chapter 7's percentage fit the ranking's rounded figures, and the map's dots stayed on it. At the full push, the witness knew every caricature, and from 2 to 15 of 24 stock noses. No subject whose nose was both short and narrow was known by a stock one.
+- Through about 3,800 random presses and slider moves across the essay, the clippings stayed the drawings that were filed, the scoreboard matched the strangers' answers, and the chapters agreed on the subject and the sketch. The closing's download had the ink that was on the screen.
+- In 600 strangers' rounds, the right answer stood in each place 93 to 108 times, and was never the essay's subject.
+- Tab and Shift+Tab through the whole page, at seven sizes from 320 to 1280 wide, never hid the focus, and nothing ran off the side.
+- These behaved too: sorting the measurements and then moving the slider, a key in mid-glide, replacing a slider while a finger holds it, links into a chapter, leaving with a job open and coming back, German, Arabic and Turkish settings, dark and high-contrast modes, and the glance on a processor slowed six times.
