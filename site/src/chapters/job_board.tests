@@ -1,9 +1,10 @@
-import test_tabs { BrowserTab, css, open_tab, wait }
+import test_tabs { css, open_tab, wait }
 import ../model
 import ../reading { first_crowd, shows }
 import ./job_steps {
   draw, first_job, good_drawing, good_likeness, paperclip_with, pick, sitter, slider,
 }
+import ./screen_steps { is_in_sight }
 
 with test_tabs
 
@@ -62,11 +63,6 @@ test "a job can be drawn by keyboard, up to four notches either way" {
   expect shows(tab, "#job .hers", paperclip_with([(:hair_length, 186)]))
 }
 
-fn is_in_sight(tab: BrowserTab, place: Str, window_height: Int) -> Bool {
-  (box, bar) = (tab.bounding_box(css(place)), tab.bounding_box(css("aside")))
-  box.y >= bar.y + bar.height and (box.y + box.height).floor() <= F64(window_height)
-}
-
 test "on a phone, the sitter and her drawing stay in sight, and never cover the focus" {
   set_time_limit(240s)
   (width, height) = each((340, 560), (390, 780), (667, 340))
@@ -79,7 +75,7 @@ test "on a phone, the sitter and her drawing stay in sight, and never cover the 
   tab.focus(slider(:mouth_width))
   for _ in 0..3 + 16 {
     for place in ["#job .clock", "#job .sitter", "#job .hers", "#job :focus"] {
-      expect is_in_sight(tab, place, height)
+      expect is_in_sight(tab, css(place), height)
     }
 
     expect not tab.bounding_box(css(":focus")).overlaps(tab.bounding_box(css(".sheets")))
@@ -99,5 +95,5 @@ test "the drawing follows a slider before it's let go" {
   tab.pointer_down()
   tab.point_at(slider(:hair_length), track.width - 2.0, track.height / 2.0)
   expect shows(tab, "#job .hers", paperclip_with([(:hair_length, 1866)]))
-  expect is_in_sight(tab, "#job .sitter", 780) and is_in_sight(tab, "#job .hers", 780)
+  expect is_in_sight(tab, css("#job .sitter"), 780) and is_in_sight(tab, css("#job .hers"), 780)
 }
