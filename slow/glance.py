@@ -1,8 +1,8 @@
 #!/usr/bin/env python3
-"""Checks that a clipping's sketch is wholly in sight in every frame of its glance.
+"""Checks that every kind of round's sketch is wholly in sight in every frame of its glance.
 
 The page tests can't see a smooth scroll under way, so this drives Chromium in real time.
-Run it from the project's top, with port 8080 free. It takes over a minute.
+Run it from the project's top, with port 8080 free. It takes about four minutes.
 """
 import json
 import os
@@ -12,9 +12,10 @@ import time
 import urllib.request
 
 ADDRESS = "http://127.0.0.1:8080/"
-WINDOWS = [(390, 780), (340, 560), (667, 340), (1280, 800)]
+WINDOWS = [(390, 780), (340, 560), (320, 340), (667, 340), (1280, 800)]
 
-# Focusing the button makes the page glide to it. The shorter pauses press it in mid-glide.
+# Focusing a button from the other chapter makes the page glide to it.
+# The shorter pauses press it in mid-glide.
 WATCH = """(async () => {
   const sleep = ms => new Promise(done => setTimeout(done, ms));
   const box = selector => document.querySelector(selector)?.getBoundingClientRect();
@@ -22,23 +23,26 @@ WATCH = """(async () => {
   for (const text of ["Take a job", "File it"]) { button(text).click(); await sleep(1000); }
 
   const glances = [];
-  for (const pause of [60, 150, 400, 1200]) {
-    button("Line it up").focus();
-    await sleep(pause);
-    button("Line it up").click();
-    const glance = { pause, frames_in_sight: 0, frames_cut_off: 0 }, start = performance.now();
-    while (performance.now() - start < 1900) {
-      // The timer lets the page's own work for this frame finish first.
-      await new Promise(requestAnimationFrame);
-      await sleep(0);
-      const sketch = box(".sketch svg");
-      if (!sketch) continue;
-      const is_in_sight = box("aside").bottom <= sketch.top && sketch.bottom <= innerHeight;
-      glance[is_in_sight ? "frames_in_sight" : "frames_cut_off"] += 1;
+  for (const text of ["Line it up", "Test my sketch", "Try a stranger"]) {
+    for (const pause of [60, 150, 400, 1200]) {
+      if (text != "Line it up") button("Take a job").scrollIntoView({ behavior: "instant" });
+      button(text).focus();
+      await sleep(pause);
+      button(text).click();
+      const glance = { text, pause, frames_in_sight: 0, frames_cut_off: 0 }, start = performance.now();
+      while (performance.now() - start < 1900) {
+        // The timer lets the page's own work for this frame finish first.
+        await new Promise(requestAnimationFrame);
+        await sleep(0);
+        const sketch = box(".sketch svg");
+        if (!sketch) continue;
+        const is_in_sight = box("aside").bottom <= sketch.top && sketch.bottom <= innerHeight;
+        glance[is_in_sight ? "frames_in_sight" : "frames_cut_off"] += 1;
+      }
+      glances.push(glance);
+      document.querySelector(".wall button").click();
+      await sleep(200);
     }
-    glances.push(glance);
-    document.querySelector(".wall button").click();
-    await sleep(200);
   }
   return glances;
 })()"""

@@ -1,7 +1,11 @@
 // Where a round's sketch is on the screen. A test's steps only see where a scroll ends, so
 // slow/glance.py watches the frames in between.
 import test_tabs { BrowserTab, css, wait }
-import ./screen_steps { is_in_sight, open_window, scroll_bottom_to, scroll_top_to, top_of }
+import ./job_steps { file_job }
+import ./screen_steps {
+  Layout, bottom_of, draw_layout, is_in_sight, layout_count, open_window, scroll_bottom_to,
+  scroll_top_to, top_of,
+}
 
 with test_tabs
 
@@ -36,4 +40,38 @@ test "a sketch comes out from under the bar when its button is near the top of t
   expect (top_of(tab, "Try a stranger") - 130.0).abs() < 1.0
   tab.click(each("Try a stranger", "Test my sketch"))
   expect_sketch_in_sight(tab, 720)
+}
+
+const starters: List<Text> = [
+  "Test my sketch",
+  "Try a stranger",
+  "Line it up: your drawing of Senator Paperclip",
+]
+
+// Starts every kind of round, with its button `percent` of the way from the bar to the foot of the
+// screen.
+fn play_each_round(layout: Layout) {
+  Layout { width, height, percent } = layout
+  tab = open_window(width, height)
+  file_job(tab, [])
+  for button in starters {
+    scroll_top_to(tab, button, 56 + (height - 104) * percent / 100)
+    before = top_of(tab, css(".briefing"))
+    had_room = 64.0 <= before and bottom_of(tab, css(".briefing")) <= F64(height - 4)
+    tab.click(button)
+    expect_sketch_in_sight(tab, height)
+    if had_room { expect top_of(tab, css(".briefing")) == before }
+    tab.click("No. 1")
+  }
+}
+
+test "every round's sketch is in sight, in any window" {
+  set_time_limit(240s)
+  play_each_round(draw_layout(each(0..layout_count)))
+}
+
+// The sketch is at its tallest just under 640 wide.
+test "every round's sketch is in sight in the lowest windows" {
+  set_time_limit(240s)
+  play_each_round(Layout { width: each(320, 639), height: 340, percent: each(0, 100) })
 }

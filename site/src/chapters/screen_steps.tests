@@ -1,5 +1,25 @@
 // Helpers for scrolling, and for asking what's on the screen.
+import random
 import test_tabs { BrowserTab, css, open_blank_tab, wait }
+
+// A window, and a percentage that a test turns into a scroll position.
+pub data Layout { width: Int, height: Int, percent: Int }
+
+// A run in Chromium takes seconds, so a test draws this many layouts, and not a parameter's 200.
+pub const layout_count = 12
+
+// Phones upright, phones sideways and larger windows come by turns. The percentages are spread so
+// that each part of the range has one.
+pub fn draw_layout(seed: Int) -> Layout {
+  var dice = random.new(seed)
+  (width, height) = match seed % 3 {
+    0 => (320 + dice.below(180), 500 + dice.below(450))
+    1 => (500 + dice.below(450), 340 + dice.below(160))
+    else => (700 + dice.below(1200), 600 + dice.below(600))
+  }
+
+  Layout { width, height, percent: (100 * seed + dice.below(100)) / layout_count }
+}
 
 // A window of a phone's size has a touch screen, which makes the bar and the buttons taller.
 pub fn open_window(width: Int, height: Int) -> BrowserTab {
