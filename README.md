@@ -86,7 +86,13 @@ It's proved that the sitter is the right answer. The other five are proved to co
 
 **Lining up a clipping changes no clipping, no tally and none of the strangers' scores.** It's proved that starting or answering a round leaves the clippings, the tally and any job or critique as they were, and that only a stranger's round adds to the scores. That a replaced round isn't scored is only tested.
 
-The second and a half, the focus, the keyboard, the message and the sketch's place on the screen are only tested.
+The second and a half, the focus, the keyboard and the message are only tested.
+
+## Her place on the screen
+
+These rules are only tested, in Chromium, on chosen and generated windows and scroll positions. "In sight" means wholly on the screen and below the bar.
+
+**Unless she scrolls, every round's sketch is in sight for its second and a half,** in any window of at least 320 by 340.
 
 ## Choices and limits
 
@@ -99,7 +105,7 @@ The second and a half, the focus, the keyboard, the message and the sketch's pla
 - The hair and the ears have an ink line wherever their edges show, and those lines end behind the head. Beside a narrow jaw, the hair sweeps up to meet it and an ear's lobe curls in. The blue tracings leave those ends off.
 - The witness names whoever departs from the average in most nearly the same direction as the drawing. That favors caricature by construction, so it illustrates the idea and isn't evidence for it. The page calls it a toy model.
 - A lineup's decoys are the five people whom the witness finds most like its subject.
-- "Line it up" jumps to the lineup, where other links glide, so that none of the second and a half is lost. Changing the crowd or the subject drops a clipping's round, as it does any other.
+- A round jumps as far as it takes to show its sketch, where links glide, so that none of the second and a half is lost. Changing the crowd or the subject drops any round, even a clipping's.
 - A critique always shows five faces, so the sitter is there twice when the witness is right.
 - A dropped job uses up its seat. Choosing the crowd or the subject that's already current drops nothing.
 - A job's clock runs on in a hidden tab. At zero the reader is taken to the verdict only if her drawing is on the screen and the focus isn't outside the job.

@@ -1,4 +1,4 @@
-.briefing { display: grid; grid-template-columns: minmax(0, 13rem) minmax(0, 26rem); justify-content: center; align-items: center; gap: 2rem }
+.briefing { display: grid; grid-template-columns: minmax(0, 13rem) minmax(0, 26rem); justify-content: center; align-items: center; gap: 2rem; scroll-margin-bottom: 0.25rem }
 .verdict { min-height: 2.7em; outline: none }
 
 .face-down {

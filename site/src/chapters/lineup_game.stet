@@ -14,13 +14,17 @@ action start(next: Round) {
 
   desk.start_round(next)
   Window.focus("lineup-message")
+  bring_sketch_into_sight()
   await sleep(glance)
 }
 
-pub action line_up_clipping(clipping: Critique) {
+pub fn line_up_clipping(clipping: Critique) {
+  start(Round.of_clipping(desk.people, clipping, Random.below(lineup_size)))
+}
+
+action bring_sketch_into_sight() {
   restart if running
 
-  start(Round.of_clipping(desk.people, clipping, Random.below(lineup_size)))
   jump_to_sketch()
 
   // If the page was still gliding to her button, the glide's last step lands after the jump.
@@ -30,7 +34,7 @@ pub action line_up_clipping(clipping: Critique) {
 
 // The page usually scrolls smoothly, which would use up much of the glance.
 fn jump_to_sketch() {
-  document.element("#lineup .briefing").scroll_into_view(block: :start, behavior: :instant)
+  document.element("#lineup .briefing").scroll_into_view(block: :nearest, behavior: :instant)
 }
 
 // `style` is how the next stranger will be drawn.
