@@ -3,8 +3,8 @@
 import test_tabs { BrowserTab, css, wait }
 import ./job_steps { file_job }
 import ./screen_steps {
-  Layout, bottom_of, draw_layout, is_in_sight, layout_count, open_window, scroll_bottom_to,
-  scroll_top_to, top_of,
+  Layout, bottom_of, draw_layout, is_in_sight, is_still_at, layout_count, open_window,
+  scroll_bottom_to, scroll_top_to, top_of,
 }
 
 with test_tabs
@@ -37,7 +37,7 @@ test "a sketch comes out from under the bar when its button is near the top of t
   set_time_limit(120s)
   tab = open_window(1280, 720)
   scroll_top_to(tab, "Try a stranger", 130)
-  expect (top_of(tab, "Try a stranger") - 130.0).abs() < 1.0
+  expect is_still_at(tab, "Try a stranger", 130.0)
   tab.click(each("Try a stranger", "Test my sketch"))
   expect_sketch_in_sight(tab, 720)
 }

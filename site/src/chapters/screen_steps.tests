@@ -43,6 +43,11 @@ pub fn is_in_sight(tab: BrowserTab, target: Str, window_height: Int) -> Bool {
     and bottom_of(tab, target).floor() <= F64(window_height)
 }
 
+// A page scrolls by whole pixels.
+pub fn is_still_at(tab: BrowserTab, target: Str, top: F64) -> Bool {
+  (top_of(tab, target) - top).abs() < 1.0
+}
+
 // The wheel turns over the bar, since that's in reach from every chapter.
 pub fn scroll(tab: BrowserTab, distance: F64) {
   tab.scroll_by(css("aside"), 0.0, distance)
