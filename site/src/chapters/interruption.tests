@@ -1,7 +1,10 @@
 // What she sees when a change of crowd or subject ends a job or a critique.
 import test_tabs { BrowserTab, css }
 import ./job_steps { file_job, message }
-import ./screen_steps { is_in_sight, is_still_at, open_window, scroll_bottom_to, top_of }
+import ./screen_steps {
+  bottom_of, draw_layout, is_in_sight, is_still_at, layout_count, open_window, scroll_bottom_to,
+  scroll_top_to, top_of,
+}
 
 with test_tabs
 
@@ -32,4 +35,60 @@ test "once the job's sheet is out of sight, her clipping stays where it was" {
   tab.type("Compare with", "the campaign team")
   expect message(tab) == "You changed the crowd, so that job was dropped, unmarked."
   expect is_still_at(tab, css("#clippings li"), before)
+}
+
+// Makes the change, and expects her to be shown the message or else to keep her place.
+fn expect_message_or_place(tab: BrowserTab, height: Int, change: fn()) {
+  bar = bottom_of(tab, css("aside"))
+  is_past_message = top_of(tab, css("#job-message")) < bar
+  is_past_sheet = bottom_of(tab, css("#job")) <= bar
+  watched = css(if is_past_sheet { "#clippings" } else { "#job-message" })
+  before = top_of(tab, watched)
+  change()
+  expect message(tab).starts_with("You ") and tab.count(css(":focus")) == 1
+  if is_past_message and not is_past_sheet {
+    expect is_in_sight(tab, css("#job-message"), height)
+  } else {
+    expect is_still_at(tab, watched, before)
+  }
+}
+
+test "in any window and at any scroll, she sees why the bar ended it, or keeps her place" {
+  set_time_limit(240s)
+  layout = draw_layout(each(0..layout_count))
+  (height, percent) = (layout.height, layout.percent)
+  tab = second_job(layout.width, height)
+  for is_filed in [false, true] {
+    // The message is on the screen, then the sheet's foot is, and then that's about to go or gone.
+    for turn, scene in ["the campaign team", "the lookalike contest", "the Assembly"] {
+      if is_filed { tab.click("File it") }
+      match turn {
+        0 => scroll_top_to(tab, css("#job-message"), height * percent / 200)
+        1 => scroll_bottom_to(tab, css("#job"), height * percent / 100)
+        else => scroll_bottom_to(tab, css("#job"), 80 - 3 * percent)
+      }
+
+      expect_message_or_place(tab, height, () => tab.type("Compare with", scene))
+      expect tab.is_focused("Compare with")
+      tab.click("Take a job")
+    }
+  }
+}
+
+test "it's the same when she presses a key on a button that she has scrolled away from" {
+  set_time_limit(240s)
+  button = each(css("#scene-lookalikes"), Text("Mayor Doodle"), Text("Invent a new crowd"))
+  tab = second_job(390, 780)
+  tab.focus(button)
+  scroll_bottom_to(tab, css("#job"), each(200, 50))
+  expect_message_or_place(tab, 780, () => tab.press("enter"))
+}
+
+test "a lineup that the bar clears along with the job stays where it was" {
+  set_time_limit(120s)
+  tab = second_job(390, 780)
+  scroll_top_to(tab, css("#lineup .wall"), -20)
+  before = top_of(tab, css("#lineup .wall"))
+  tab.type("Compare with", "the lookalike contest")
+  expect is_still_at(tab, css("#lineup .wall"), before)
 }
