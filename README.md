@@ -94,6 +94,10 @@ These rules are only tested, in Chromium, on chosen and generated windows and sc
 
 **Unless she scrolls, every round's sketch is in sight for its second and a half,** in any window of at least 320 by 340.
 
+**When the clock or a change of crowd or subject ends a job, she either sees the job's message or keeps her place.** Her place is whatever is at the middle of the screen, or the job's message if that's in sight above it.
+
+- When a job is dropped or a critique is closed, the sentence that says why comes into sight if she has scrolled past it and any of its sheet still shows below the bar. Otherwise she keeps her place.
+
 ## Choices and limits
 
 - Nothing is saved. A reload, a new subject or an invented crowd starts the work over, without asking. Only a reload clears the lineup's scores, the clippings, their tally and the place in the order of sitters.
@@ -117,6 +121,6 @@ These rules are only tested, in Chromium, on chosen and generated windows and sc
 
 ## The code
 
-In site/src, `face`, `caricature`, `crowd`, `cast`, `picks`, `guess`, `lineup`, `round`, `witness`, `draft`, `marking`, `job` and `newsroom` are the rules, and have no vars or views. `desk` is the state that the chapters share, drawing/ turns measurements into ink, and chapters/ has the essay. model.tests is the plain model, drawing/ruler.tests is the ruler, and drawing/loupe.tests finds what shows once the layers are painted. Keep them apart from the code that they check.
+In site/src, `face`, `caricature`, `crowd`, `cast`, `picks`, `guess`, `lineup`, `round`, `witness`, `draft`, `marking`, `job` and `newsroom` are the rules, and have no vars or views. `desk` is the state that the chapters share, `place` keeps the reader's place on the screen, drawing/ turns measurements into ink, and chapters/ has the essay. model.tests is the plain model, drawing/ruler.tests is the ruler, and drawing/loupe.tests finds what shows once the layers are painted. Keep them apart from the code that they check.
 
 The table of measurements is extra/data_table, and the controls have the starter's look. The ranking is an ordered list and not a data table, since it's a chart whose order mustn't be changed. A critique's marks are a list too, of six remarks at most. The crowds aren't widgets/tabs, since all four caricatures have to show at once and the choice affects the whole page.

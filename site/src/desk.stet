@@ -7,6 +7,7 @@ import ./face { Face, Feature }
 import ./guess { Guess }
 import ./newsroom { Newsroom, Upset }
 import ./picks { Picks, most_picks }
+import ./place
 import ./round { Round }
 import ./witness { Witness }
 import ./words
@@ -68,6 +69,7 @@ pub fn invent_crowd() {
 
 // A job, its critique and a round of the lineup all end with their crowd or subject.
 fn interrupt(upset: Upset) {
+  if @newsroom.stage is :open(_) | :filed(_) { place.keep_through_upset() }
   @newsroom.interrupt(upset)
   @round = none
 }

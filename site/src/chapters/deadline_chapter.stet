@@ -3,6 +3,7 @@ import page
 import ../desk
 import ../job { Critique, passing_score }
 import ../newsroom { Stage, Upset }
+import ../place { box_of, is_in_sight }
 import ./chapter { Chapter }
 import ./clippings { Clippings }
 import ./critique_sheet { CritiqueSheet, verdict }
@@ -71,23 +72,6 @@ action file_at_zero() {
     await next_draw()
     window.scroll_by(top: box_of("#closing").y - closing_top, behavior: :instant)
   }
-}
-
-// The bar can end a job or a critique that she has scrolled halfway down. The sentence that says
-// why is far shorter, and would be left above the window.
-pub fn keep_job_message_in_sight() {
-  if desk.newsroom.stage is not :open(_) | :filed(_) { return }
-  box = box_of("#job")
-  if box.y < box_of("aside").height and box.y + box.height > F64(Window.size().1) / 2.0 {
-    Window.scroll_to("job")
-  }
-}
-
-fn box_of(selector: Str) -> page.Rect { page.rect(selector) else panic("it isn't on the page") }
-
-fn is_in_sight(selector: Str) -> Bool {
-  box = box_of(selector)
-  box_of("aside").height < box.y + box.height / 2.0 < F64(Window.size().1)
 }
 
 view Message(stage: Stage) {

@@ -1,0 +1,67 @@
+// Keeps the reader's place on the screen when a job ends and the page changes height. A browser
+// does that itself only if the element that it happens to be following stays on the page.
+import browser
+import page
+
+// The essay's headings, paragraphs and sheets, and the main parts of each sheet.
+const landmark_selector = ":is(.chapter, .plate, .stack, .note ol) > *"
+
+data Landmark { element: Element, top: F64 }
+
+// The landmarks are in the page's order, and end with the one that she's looking at.
+pub type Place { landmarks: List<Landmark> }
+
+pub fn Place.here() -> Place {
+  level = eye_level()
+  landmarks = document.query_selector_all(landmark_selector)
+    .map(element => Landmark { element, top: element.get_bounding_client_rect().y })
+  Place { landmarks: landmarks.filter(it => it.top <= level) }
+}
+
+// The nearest landmark that's left goes back to its height.
+pub fn Place.restore(self) {
+  landmark = @landmarks.last_where(it => it.element.is_connected) else return
+  shift = (landmark.element.get_bounding_client_rect().y - landmark.top).round()
+
+  // Even a scroll of nothing would stop a glide.
+  if shift != 0.0 { window.scroll_by(top: shift, behavior: :instant) }
+}
+
+// She's taken to be looking at the middle of the screen, or at the job's message if that's in sight
+// above it.
+fn eye_level() -> F64 {
+  if is_past_job_message() { return middle_of_screen() }
+  min(middle_of_screen(), box_of("#job-message").y)
+}
+
+// Call this just before a job is dropped or a critique is closed. The sentence that says why is far
+// shorter than either, and would be left above the window.
+pub action keep_through_upset() {
+  restart if running
+
+  sheet = box_of("#job")
+  was_sheet_showing = sheet.y + sheet.height > bar_height()
+  place = Place.here()
+  await next_draw()
+  place.restore()
+  if was_sheet_showing { go_back_to_job_message() }
+}
+
+fn go_back_to_job_message() {
+  if not is_past_job_message() { return }
+  document.element("#job").scroll_into_view(block: :start, behavior: :instant)
+}
+
+fn is_past_job_message() -> Bool { box_of("#job-message").y < bar_height() }
+
+// Whether its middle is on the screen, and below the bar.
+pub fn is_in_sight(selector: Str) -> Bool {
+  box = box_of(selector)
+  bar_height() < box.y + box.height / 2.0 < F64(Window.size().1)
+}
+
+pub fn box_of(selector: Str) -> page.Rect { page.rect(selector) else panic("it isn't on the page") }
+
+fn bar_height() -> F64 { box_of("aside").height }
+
+fn middle_of_screen() -> F64 { F64(Window.size().1) / 2.0 }
