@@ -1,7 +1,9 @@
 // What she sees, and where the focus is, when the clock ends a job.
 import test_tabs { BrowserTab, css, wait }
-import ./job_steps { file_job }
-import ./screen_steps { is_in_sight, is_still_at, open_window, scroll, scroll_top_to, top_of }
+import ./job_steps { file_job, pick, slider }
+import ./screen_steps {
+  draw_layout, is_in_sight, is_still_at, layout_count, open_window, scroll, scroll_top_to, top_of,
+}
 
 with test_tabs
 
@@ -55,4 +57,57 @@ test "a clipping's focus doesn't pull her back from the foot of the page" {
   wait_for_zero(tab)
   expect is_still_at(tab, css(".colophon"), before) and is_in_sight(tab, css(".colophon"), 780)
   expect tab.is_focused("Download Senator Clipboard")
+}
+
+fn clipping_button(number: Int, label: Str) -> Text {
+  css("#clippings li:nth-child({number}) button", text: label)
+}
+
+test "any clipping's focused button that's in sight keeps its height, in any window" {
+  set_time_limit(240s)
+  seed = each(0..layout_count)
+  (layout, label) = (draw_layout(seed), if seed % 4 < 2 { "Line it up" } else { "Download" })
+  tab = job_after(5, layout.width, layout.height)
+
+  // The wall is full for the second job, so a sixth clipping comes down.
+  for number in [1 + seed % 5, 6 - seed / 2 % 3] {
+    tab.focus(clipping_button(number, label))
+    top = 56 + (layout.height - 104) * layout.percent / 100
+    scroll_top_to(tab, css(":focus"), top)
+    before = top_of(tab, css(":focus"))
+    wait_for_zero(tab)
+    expect tab.is_focused(clipping_button(min(number + 1, 6), label))
+    expect is_still_at(tab, css(":focus"), before)
+    tab.click("Take a job")
+  }
+}
+
+// Waits for zero, and expects her to see the verdict or else to keep her place.
+fn expect_verdict_or_place(tab: BrowserTab, height: Int) {
+  parts = ["#lineup", "#deadline", "#job", "#clippings", "#deadline > p:last-child", "#closing"]
+  watched = parts.last_where(part => top_of(tab, css(part)) <= F64(height) / 2.0) else "#lineup"
+  before = top_of(tab, css(watched))
+  wait_for_zero(tab)
+  expect tab.count(css(":focus")) == 1
+
+  // The job's own sheet is replaced, so there's no place on it to keep.
+  if not is_in_sight(tab, css("#job-message"), height) {
+    expect watched != "#job" and is_still_at(tab, css(watched), before)
+  }
+}
+
+// Puts the middle of the screen somewhere from above the job to below the clippings.
+fn scroll_through_chapter(tab: BrowserTab, height: Int, percent: Int) {
+  (top, bottom) = (top_of(tab, css("#deadline")), top_of(tab, css("#closing")) + 200.0)
+  scroll(tab, top + (bottom - top) * F64(percent) / 100.0 - F64(height) / 2.0)
+}
+
+test "wherever she scrolls from a slider, there's a focus, and she has the verdict or her place" {
+  set_time_limit(240s)
+  layout = draw_layout(each(0..layout_count))
+  tab = job_after(2, layout.width, layout.height)
+  pick(tab, :hair_length)
+  tab.focus(slider(:hair_length))
+  scroll_through_chapter(tab, layout.height, layout.percent)
+  expect_verdict_or_place(tab, layout.height)
 }
