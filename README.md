@@ -72,7 +72,7 @@ The score is her total as a percentage of the top three's weights, with halves r
 
 **No drawing outscores the top three, all Caught, which score 100. Reversing a Backward push never lowers the score.** These are proved for every sitter, crowd and setting of the sliders. So are the table of marks, the score's rounding, and the verdict that follows from a score and the witness's answer.
 
-The rest is only tested: the clock, which changes drop a job, whom the witness names, the cartoonist's drawing, the critique's other faces and its list of marks and misses, the downloads, the keyboard and the layout on a phone. The focus and the scroll should stay put at zero if she's elsewhere, which is tested for the other chapters but not among the clippings.
+The rest is only tested: the clock, which changes drop a job, whom the witness names, the cartoonist's drawing, the critique's other faces and its list of marks and misses, the downloads, the keyboard and the layout on a phone.
 
 ## Lining up a clipping
 
@@ -94,9 +94,11 @@ These rules are only tested, in Chromium, on chosen and generated windows and sc
 
 **Unless she scrolls, every round's sketch is in sight for its second and a half,** in any window of at least 320 by 340.
 
-**When the clock or a change of crowd or subject ends a job, she either sees the job's message or keeps her place.** Her place is whatever is at the middle of the screen, or the job's message if that's in sight above it.
+**When the clock or a change of crowd or subject ends a job, she either sees the job's message or keeps her place.** The focus isn't lost, or pushed under the bar. Her place is the focused control, if that's in sight and isn't the bar's or the job's. Otherwise it's whatever is at the middle of the screen, or the job's message if that's in sight above it.
 
 - When a job is dropped or a critique is closed, the sentence that says why comes into sight if she has scrolled past it and any of its sheet still shows below the bar. Otherwise she keeps her place.
+- At zero she's taken to the verdict if she's at the job. That means that the focus isn't outside the job, and that her drawing or its focused control is on the screen, or its sheet is at the middle.
+- Anywhere else she keeps her place at zero, so a clipping's focused button keeps its height, though it may change column. If that clipping comes down, the same button of the oldest that's left gets the focus. If the focus was on one of the job's controls, the job's sheet gets it. Neither pulls her back.
 
 ## Choices and limits
 
@@ -112,7 +114,7 @@ These rules are only tested, in Chromium, on chosen and generated windows and sc
 - A round jumps as far as it takes to show its sketch, where links glide, so that none of the second and a half is lost. Changing the crowd or the subject drops any round, even a clipping's.
 - A critique always shows five faces, so the sitter is there twice when the witness is right.
 - A dropped job uses up its seat. Choosing the crowd or the subject that's already current drops nothing.
-- A job's clock runs on in a hidden tab. At zero the reader is taken to the verdict only if her drawing is on the screen and the focus isn't outside the job.
+- A job's clock runs on in a hidden tab.
 - A job's picker draws no calipers, since the chapter gives no hints.
 - Marks go by the slider, so +4 earns as much as +2.
 - If a sitter is so plain that one of their top three is ordinary, that one is Stock if pushed and Missed if not, and 100 may be out of reach.

@@ -4,7 +4,7 @@ import ./crowd { crowd_size }
 import ./draft { Draft }
 import ./job { Critique, Job }
 
-const most_clippings = 6
+pub const most_clippings = 6
 
 // What the reader can do elsewhere in the essay that takes a sitter away.
 pub type Upset = changed_crowd | changed_subject | invented_crowd

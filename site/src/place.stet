@@ -6,25 +6,37 @@ import page
 // The essay's headings, paragraphs and sheets, and the main parts of each sheet.
 const landmark_selector = ":is(.chapter, .plate, .stack, .note ol) > *"
 
+// The bar doesn't scroll, and a job's controls go with it.
+const lasting_focus = "main :focus:not(#job, #job *)"
+
 data Landmark { element: Element, top: F64 }
 
-// The landmarks are in the page's order, and end with the one that she's looking at.
-pub type Place { landmarks: List<Landmark> }
+// The landmarks are in the page's order, and end with the one that she's looking at. There's a
+// `focus_top` if the focus is in sight.
+pub type Place { focus_top: F64?, landmarks: List<Landmark> }
 
 pub fn Place.here() -> Place {
   level = eye_level()
   landmarks = document.query_selector_all(landmark_selector)
     .map(element => Landmark { element, top: element.get_bounding_client_rect().y })
-  Place { landmarks: landmarks.filter(it => it.top <= level) }
+  Place {
+    focus_top: if is_in_sight(lasting_focus) { box_of(lasting_focus).y } else { none },
+    landmarks: landmarks.filter(it => it.top <= level),
+  }
 }
 
-// The nearest landmark that's left goes back to its height.
 pub fn Place.restore(self) {
-  landmark = @landmarks.last_where(it => it.element.is_connected) else return
-  shift = (landmark.element.get_bounding_client_rect().y - landmark.top).round()
+  shift = @shift().round()
 
   // Even a scroll of nothing would stop a glide.
   if shift != 0.0 { window.scroll_by(top: shift, behavior: :instant) }
+}
+
+// How far the focus has moved down, or else the nearest landmark that's left.
+fn Place.shift(self) -> F64 {
+  if @focus_top is some(top) and page.rect(lasting_focus) is some(box) { return box.y - top }
+  landmark = @landmarks.last_where(it => it.element.is_connected) else return 0.0
+  landmark.element.get_bounding_client_rect().y - landmark.top
 }
 
 // She's taken to be looking at the middle of the screen, or at the job's message if that's in sight
@@ -54,13 +66,17 @@ fn go_back_to_job_message() {
 
 fn is_past_job_message() -> Bool { box_of("#job-message").y < bar_height() }
 
-// Whether its middle is on the screen, and below the bar.
+pub fn is_job_at_middle_of_screen() -> Bool {
+  box_of("#job").y <= middle_of_screen() < box_of("#clippings").y
+}
+
+// Whether it's there, with its middle on the screen and below the bar.
 pub fn is_in_sight(selector: Str) -> Bool {
-  box = box_of(selector)
+  box = page.rect(selector) else return false
   bar_height() < box.y + box.height / 2.0 < F64(Window.size().1)
 }
 
-pub fn box_of(selector: Str) -> page.Rect { page.rect(selector) else panic("it isn't on the page") }
+fn box_of(selector: Str) -> page.Rect { page.rect(selector) else panic("it isn't on the page") }
 
 fn bar_height() -> F64 { box_of("aside").height }
 

@@ -1,11 +1,10 @@
-import browser
 import page
 import ../desk
 import ../job { Critique, passing_score }
 import ../newsroom { Stage, Upset }
-import ../place { box_of, is_in_sight }
+import ../place { Place, is_in_sight, is_job_at_middle_of_screen }
 import ./chapter { Chapter }
-import ./clippings { Clippings }
+import ./clippings { Clippings, move_focus_off_oldest }
 import ./critique_sheet { CritiqueSheet, verdict }
 import ./job_board { JobBoard }
 
@@ -30,7 +29,8 @@ pub view DeadlineChapter() {
       <b>"Pick up to three features, push each the way you think it goes, and file."</b>
       " It runs if I give it 50 out of 100 or better, and the witness knows who it is."
     </p>
-    <div id="job" class="plate stack">
+    // The sheet gets the focus if the clock takes away a control that she has scrolled away from.
+    <div id="job" class="plate stack" role="group" aria-label="The job" tabindex="-1">
       <p id="job-message" class="verdict" role="status" tabindex="-1"><Message stage={@stage}/></p>
       if @stage is :filed(critique) { <CritiqueSheet critique={critique}/> }
       if @stage is :open(job) {
@@ -60,17 +60,18 @@ fn go_to_message() {
 action file_at_zero() {
   queue if running
 
-  is_at_job = is_in_sight("#job .hers") and not page.exists(":focus:not(#job *)")
-  is_past_job = box_of("#job").y < 0.0 or page.exists("#closing:focus-within")
-  closing_top = box_of("#closing").y
+  sees_job =
+    is_in_sight("#job .hers") or is_in_sight(".board :focus") or is_job_at_middle_of_screen()
+  is_at_job = sees_job and not page.exists(":focus:not(#job, #job *)")
+  place = Place.here()
+  move_focus_off_oldest()
   desk.file_job()
   if is_at_job {
     Window.scroll_into_view("job-message")
     Window.focus("job-message")
-  } else if is_past_job {
-    // The chapter's height changes above her, and a browser doesn't always make up for that.
+  } else {
     await next_draw()
-    window.scroll_by(top: box_of("#closing").y - closing_top, behavior: :instant)
+    place.restore()
   }
 }
 
