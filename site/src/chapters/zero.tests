@@ -1,6 +1,6 @@
 // What she sees, and where the focus is, when the clock ends a job.
 import test_tabs { BrowserTab, css, wait }
-import ./job_steps { file_job, pick, slider }
+import ./job_steps { file_job, marks, message, pick, slider }
 import ./screen_steps {
   draw_layout, is_in_sight, is_still_at, layout_count, open_window, scroll, scroll_top_to, top_of,
 }
@@ -110,4 +110,44 @@ test "wherever she scrolls from a slider, there's a focus, and she has the verdi
   tab.focus(slider(:hair_length))
   scroll_through_chapter(tab, layout.height, layout.percent)
   expect_verdict_or_place(tab, layout.height)
+}
+
+// She has picked two features of her third job, and then answered a clipping's round.
+fn job_left_for_lineup(width: Int, height: Int) -> BrowserTab {
+  tab = job_after(2, width, height)
+  pick(tab, :hair_length)
+  pick(tab, :face_width)
+  tab.tap("Line it up: your drawing of Senator Paperclip")
+  wait(2s)
+  tab.tap("No. 1")
+  tab
+}
+
+// Drags the first slider's thumb from 0, by this share of its track.
+fn drag_by_finger(tab: BrowserTab, share: F64) {
+  track = tab.bounding_box(slider(:hair_length))
+  tab.finger_down(slider(:hair_length), track.width / 2.0, track.height / 2.0)
+  tab.finger_move(slider(:hair_length), track.width * (0.5 + share), track.height / 2.0)
+}
+
+test "after a trip to the lineup, a drag by finger brings her back to the job" {
+  set_time_limit(120s)
+  tab = job_left_for_lineup(390, 780)
+  scroll_top_to(tab, slider(:hair_length), 300)
+  drag_by_finger(tab, 0.24)
+  tab.finger_up()
+  expect tab.value(slider(:hair_length)) == "2"
+  wait_for_zero(tab)
+  expect message(tab) == "Spiked. The score is under 50."
+  expect is_in_sight(tab, css("#job-message"), 780) and tab.is_focused(css("#job-message"))
+  expect tab.texts(css("#job .sitter figcaption")) == ["The sitter, Mayor Scribble"]
+  expect marks(tab)[0] == "Stock: ordinary hair length"
+}
+
+test "if she stays at the lineup, so do the focus and the scroll" {
+  set_time_limit(120s)
+  tab = job_left_for_lineup(390, 780)
+  before = top_of(tab, css("#lineup-message"))
+  wait_for_zero(tab)
+  expect tab.is_focused(css("#lineup-message")) and top_of(tab, css("#lineup-message")) == before
 }
