@@ -151,3 +151,43 @@ test "if she stays at the lineup, so do the focus and the scroll" {
   wait_for_zero(tab)
   expect tab.is_focused(css("#lineup-message")) and top_of(tab, css("#lineup-message")) == before
 }
+
+type Gesture = drag | drag_and_hold | drag_within_notch | tap_track | tap_feature
+
+test "whatever her finger does to the job, the page holds still, and she's taken to the verdict" {
+  set_time_limit(240s)
+  (width, height) = each((390, 780), (667, 340))
+  gesture = Gesture.all[each(0..5)]
+  tab = job_left_for_lineup(width, height)
+  control = if gesture == :tap_feature {
+    css("#job button", text: "Chin length")
+  } else {
+    slider(:hair_length)
+  }
+
+  scroll_top_to(tab, control, height / 2)
+  before = top_of(tab, control)
+  match gesture {
+    :drag | :drag_and_hold => drag_by_finger(tab, -0.4)
+    :drag_within_notch => drag_by_finger(tab, 0.05)
+    :tap_track | :tap_feature => tab.tap(control)
+  }
+
+  if gesture is :drag | :drag_within_notch { tab.finger_up() }
+  wait(1s)
+  expect top_of(tab, control) == before
+  wait_for_zero(tab)
+  expect is_in_sight(tab, css("#job-message"), height) and tab.is_focused(css("#job-message"))
+}
+
+test "a focus outside the job stays there, and wherever she is she has the verdict or her place" {
+  set_time_limit(240s)
+  seed = each(0..layout_count)
+  (layout, focus) =
+    (draw_layout(seed), css(if seed % 2 == 0 { "#lineup-message" } else { "aside select" }))
+  tab = job_after(2, layout.width, layout.height)
+  tab.focus(focus)
+  scroll_through_chapter(tab, layout.height, layout.percent)
+  expect_verdict_or_place(tab, layout.height)
+  expect tab.is_focused(focus)
+}
