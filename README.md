@@ -97,7 +97,8 @@ These rules are only tested, in Chromium, on chosen and generated windows and sc
 **When the clock or a change of crowd or subject ends a job, she either sees the job's message or keeps her place.** The focus isn't lost, or pushed under the bar. Her place is the focused control, if that's in sight and isn't the bar's or the job's. Otherwise it's whatever is at the middle of the screen, or the job's message if that's in sight above it.
 
 - When a job is dropped or a critique is closed, the sentence that says why comes into sight if she has scrolled past it and any of its sheet still shows below the bar. Otherwise she keeps her place.
-- At zero she's taken to the verdict if she's at the job. That means that the focus isn't outside the job, and that her drawing or its focused control is on the screen, or its sheet is at the middle.
+- At zero she's taken to the verdict if she's at the job. That means that the focus isn't outside the job, and that her drawing or its focused control is on the screen, or its sheet is at the middle. Dragging a slider by finger gives it the focus.
+- If the sheet is at the middle of the screen and the focus is elsewhere, zero brings the verdict into sight and leaves the focus alone.
 - Anywhere else she keeps her place at zero, so a clipping's focused button keeps its height, though it may change column. If that clipping comes down, the same button of the oldest that's left gets the focus. If the focus was on one of the job's controls, the job's sheet gets it. Neither pulls her back.
 
 ## Choices and limits

@@ -13,7 +13,7 @@ data Landmark { element: Element, top: F64 }
 
 // The landmarks are in the page's order, and end with the one that she's looking at. There's a
 // `focus_top` if the focus is in sight.
-pub type Place { focus_top: F64?, landmarks: List<Landmark> }
+pub type Place { pub readonly focus_top: F64?, landmarks: List<Landmark> }
 
 pub fn Place.here() -> Place {
   level = eye_level()
@@ -59,7 +59,7 @@ pub action keep_through_upset() {
   if was_sheet_showing { go_back_to_job_message() }
 }
 
-fn go_back_to_job_message() {
+pub fn go_back_to_job_message() {
   if not is_past_job_message() { return }
   document.element("#job").scroll_into_view(block: :start, behavior: :instant)
 }

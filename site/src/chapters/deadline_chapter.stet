@@ -2,7 +2,7 @@ import page
 import ../desk
 import ../job { Critique, passing_score }
 import ../newsroom { Stage, Upset }
-import ../place { Place, is_in_sight, is_job_at_middle_of_screen }
+import ../place { Place, go_back_to_job_message, is_in_sight, is_job_at_middle_of_screen }
 import ./chapter { Chapter }
 import ./clippings { Clippings, move_focus_off_oldest }
 import ./critique_sheet { CritiqueSheet, verdict }
@@ -60,8 +60,8 @@ fn go_to_message() {
 action file_at_zero() {
   queue if running
 
-  sees_job =
-    is_in_sight("#job .hers") or is_in_sight(".board :focus") or is_job_at_middle_of_screen()
+  is_over_sheet = is_job_at_middle_of_screen()
+  sees_job = is_over_sheet or is_in_sight("#job .hers") or is_in_sight(".board :focus")
   is_at_job = sees_job and not page.exists(":focus:not(#job, #job *)")
   place = Place.here()
   move_focus_off_oldest()
@@ -72,6 +72,9 @@ action file_at_zero() {
   } else {
     await next_draw()
     place.restore()
+
+    // All that she was looking at has gone, so there's no place to keep.
+    if is_over_sheet and place.focus_top is none { go_back_to_job_message() }
   }
 }
 

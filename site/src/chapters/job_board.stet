@@ -1,3 +1,4 @@
+import browser
 import ../desk
 import ../draft { Notches, most_notches }
 import ../drawing/portrait { Portrait }
@@ -59,6 +60,11 @@ pub view JobBoard(job: Job, on.file, on.run_out) {
 view Slider(feature: Feature, notches: Notches, is_stopped: Bool, on.push: Notches) {
   (below, above) = words.extremes(feature)
 
+  // The focus is what says that she's at the job, and a finger's drag doesn't move it.
+  fn take_focus() {
+    document.element("#push-{feature.name} input").focus(prevent_scroll: true)
+  }
+
   <div id="push-{feature.name}" class="push">
     <b>"{feature.label} " <span class="red">{signed(notches)}</span></b>
     <small class="limit" role="status">
@@ -78,7 +84,11 @@ view Slider(feature: Feature, notches: Notches, is_stopped: Bool, on.push: Notch
       max={most_notches}
       step="1"
       value={notches}
-      on.input={on.push(value)}
+      on.input={
+        take_focus()
+        on.push(value)
+      }
+      on.pointerup={take_focus()}
     />
     <small class="extreme">{below}</small>
     <small class="extreme">{above}</small>

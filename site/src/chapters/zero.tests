@@ -166,7 +166,7 @@ test "whatever her finger does to the job, the page holds still, and she's taken
   }
 
   scroll_top_to(tab, control, height / 2)
-  before = top_of(tab, control)
+  before = top_of(tab, css("#job"))
   match gesture {
     :drag | :drag_and_hold => drag_by_finger(tab, -0.4)
     :drag_within_notch => drag_by_finger(tab, 0.05)
@@ -175,7 +175,7 @@ test "whatever her finger does to the job, the page holds still, and she's taken
 
   if gesture is :drag | :drag_within_notch { tab.finger_up() }
   wait(1s)
-  expect top_of(tab, control) == before
+  expect top_of(tab, css("#job")) == before
   wait_for_zero(tab)
   expect is_in_sight(tab, css("#job-message"), height) and tab.is_focused(css("#job-message"))
 }
