@@ -237,3 +237,21 @@ test "a round keeps its drawing when its clipping comes off the wall" {
   expect not tab.is_visible(button_for("Senator Paperclip"))
   expect shows(tab, ".sketch", good_drawing()) and members_standing(tab) == paperclips_lineup
 }
+
+test "chapter 8 doesn't promise six from the crowd when the sitter is from another" {
+  set_time_limit(120s)
+  tab = open_tab("/")
+  file_job(tab, [])
+  tab.type("Compare with", "the campaign team")
+  tab.click(button_for("Senator Paperclip"))
+  wait(2s)
+  expect not tab.has_text(css("#lineup"), "six people from the campaign team")
+  expect not tab.has_text(css("#lineup"), "Senator")
+    and not tab.has_text(css("#lineup"), "Assembly")
+  pick(tab, first_crowd()[0])
+  expect message(tab) == "Yes, it's Senator Paperclip. That was your clipping."
+  expect tab.texts(css(".wall .placard")).sorted() == [
+    "Delegate Blotter", "Delegate Clipboard", "Delegate Pastel", "Delegate Scribble",
+    "Delegate Thumbtack", "Senator Paperclip",
+  ]
+}
