@@ -255,3 +255,31 @@ test "chapter 8 doesn't promise six from the crowd when the sitter is from anoth
     "Delegate Thumbtack", "Senator Paperclip",
   ]
 }
+
+// How many the chapter says are from this crowd: the last number before the crowd is named.
+fn promised_from(tab: BrowserTab, scene: Scene) -> Int {
+  (before, after) = tab.texts(css("#lineup > p"))[0].cut_text("from {scene.label}")
+  expect after is not none
+  numbers: List<Text> = ["none", "one", "two", "three", "four", "five", "six"]
+  counts = before.words().list().filter_map(word => numbers.find(word))
+  counts.last() else panic("the chapter gives no number")
+}
+
+test "chapter 8's words are true of every kind of round, and the same for each until she picks" {
+  set_time_limit(120s)
+  scene = Scene.all[each(0..4)]
+  tab = open_tab("/")
+  file_job(tab, [])
+  tab.type("Compare with", scene.label)
+  var wordings = Set<List<Text>>()
+  for button in [button_for("Senator Paperclip"), "Test my sketch", "Try a stranger"] {
+    tab.click(button)
+    wait(2s)
+    wordings.add(tab.texts(css("#lineup")))
+    promised = promised_from(tab, scene)
+    tab.click("No. 1")
+    expect count_named(tab, gather(1, scene, assembly(1), 5)) >= promised
+  }
+
+  expect wordings.size == 1
+}
