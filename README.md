@@ -78,7 +78,7 @@ The rest is only tested: the clock, which changes drop a job, whom the witness n
 
 "Line it up" plays a clipping as a round of chapter 8, with its sitter as the right answer and decoys from the current crowd. It replaces any round that's under way, unscored, and leaves an open job running.
 
-A clipping outlasts its crowd, so its sitter may not be in the current one. Six people from that crowd would then leave no right answer. So the sitter walks in all the same, with five from the current crowd. Anyone there who has the sitter's name is passed over, or the answer could read "No, you picked Senator Paperclip. It was Senator Paperclip."
+A clipping outlasts its crowd, so its sitter may not be in the current one. Six people from that crowd would then leave no right answer. So the sitter walks in all the same, with five from the current crowd. Anyone there who has the sitter's name is passed over, or the answer could read "No, you picked Senator Paperclip. It was Senator Paperclip." Chapter 8 promises "at least five" from the crowd in every round, so its words are no clue to the answer.
 
 It's proved that the sitter is the right answer. The other five are proved to come from the crowd, with neither the sitter's face nor their name, provided that it has five such people. It's only tested that they're the five most alike, and so the same as in any other round when the sitter is in the crowd.
 

@@ -9,8 +9,8 @@ pub view LineupChapter() {
 
   <Chapter id="lineup" number={8} title="The lineup">
     <p>
-      "A reader gives your cartoon a second and a half, so that's all you get. Then six people from "
-      "{desk.scene.label} walk in, and exactly one of them was the subject. "
+      "A reader gives your cartoon a second and a half, so that's all you get. Then six people walk "
+      "in, at least five of them from {desk.scene.label}. Exactly one of the six was the subject. "
       <b>"Test your own sketch first, and then try strangers,"</b>
       " whom I'll draw in four ways by turns."
     </p>
