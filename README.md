@@ -16,7 +16,7 @@ It's a web page with no server, written in Stet. Stet's pages are experimental, 
 
 A face is sixteen measurements, or features. Each has a usual value, and a scatter, which is how far invented faces typically stray from that value.
 
-The proofs cover the rules that work on those numbers. **How the page uses the rules is only tested:** that each control does its own job and no more, that it uses the current crowd, subject or clipping, that the answer is kept when the reader changes something else, and that the right thing is drawn and said. That holds for every rule below. REVIEWS.md lists the bugs that reviews have found.
+The proofs cover the rules that work on those numbers. **How the page uses the rules is only tested:** that each control does its own job and no more, that it uses the current crowd, subject or clipping, that the answer is kept when the reader changes something else, and that the right thing is drawn and said. That holds for every rule below. REVIEWS.md has what reviews have found and tried.
 
 **With no exaggeration, every feature returns exactly to its original value.** This is proved for every face, average and choice of features. It's also proved that:
 
@@ -116,6 +116,8 @@ These rules are only tested, in Chromium, on chosen and generated windows and sc
 - A critique always shows five faces, so the sitter is there twice when the witness is right.
 - A dropped job uses up its seat. Choosing the crowd or the subject that's already current drops nothing.
 - A job's clock runs on in a hidden tab.
+- A job that she hasn't touched is still filed at zero. With six clippings up, that takes down the oldest for good.
+- A stranger in the lineup may be someone whom she has drawn, and that round is scored like any other.
 - A job's picker draws no calipers, since the chapter gives no hints.
 - Marks go by the slider, so +4 earns as much as +2.
 - If a sitter is so plain that one of their top three is ordinary, that one is Stock if pushed and Missed if not, and 100 may be out of reach.

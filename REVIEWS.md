@@ -1,5 +1,7 @@
 # Reviews
 
+Bugs 1 to 3 are fixed, and the owner has settled every question below. README.md has the rules as they stand.
+
 ## 2027-01-09, of 718568e
 
 Two bugs, both in what a phone shows. I found no wrong measurement, ranking, score or lineup.
