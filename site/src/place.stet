@@ -6,7 +6,7 @@ import page
 // The essay's headings, paragraphs and sheets, and the main parts of each sheet.
 const landmark_selector = ":is(.chapter, .plate, .stack, .note ol) > *"
 
-// The bar doesn't scroll, and a job's controls go with it.
+// A focus in the bar doesn't scroll, and one in the job goes when the job does.
 const lasting_focus = "main :focus:not(#job, #job *)"
 
 data Landmark { element: Element, top: F64 }
