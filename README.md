@@ -16,7 +16,7 @@ It's a web page with no server, written in Stet. Stet's pages are experimental, 
 
 A face is sixteen measurements, or features. Each has a usual value, and a scatter, which is how far invented faces typically stray from that value.
 
-The proofs cover the rules that work on those numbers. **How the page uses the rules is only tested:** that each control does its own job and no more, that it uses the current crowd, subject or clipping, that the answer is kept when the reader changes something else, and that the right thing is drawn and said. That holds for every rule below. REVIEWS.md has what reviews have found and tried.
+The proofs cover the rules that work on those numbers. **How the page uses the rules is only tested:** that each control does its own job and no more, that it uses the current crowd, subject or clipping, that the answer is kept when the reader changes something else, and that the right thing is drawn and said. That holds for every rule below.
 
 **With no exaggeration, every feature returns exactly to its original value.** This is proved for every face, average and choice of features. It's also proved that:
 
@@ -121,6 +121,8 @@ These rules are only tested, in Chromium, on chosen and generated windows and sc
 - A job's picker draws no calipers, since the chapter gives no hints.
 - Marks go by the slider, so +4 earns as much as +2.
 - If a sitter is so plain that one of their top three is ordinary, that one is Stock if pushed and Missed if not, and 100 may be out of reach.
+- At 667 pixels wide, "Can't be drawn any further." wraps, and moves its slider down by 15 pixels.
+- At 320 pixels wide, clippings that she's looking at without the focus can shift by about 21 pixels at zero.
 - The page stays light on a dark device, since it's ink on paper.
 - The closing's two citations haven't been checked against the sources.
 
