@@ -22,3 +22,10 @@ test "the average is of just the sheets on the pile" {
   expect tab.attribute(css("#average .tracing:last-child"), "d")
     == sketch.tracing(first_crowd()[size - 1])
 }
+
+test "a pile of one sheet is captioned in the singular" {
+  tab = open_tab("/")
+  tab.type("Sheets on the pile", "1")
+  expect tab.texts(css("#average figcaption"))
+    == ["On top: Senator Paperclip", "1 tracing", "The average of 1"]
+}

@@ -23,6 +23,15 @@ test "each job has its own sixty seconds, and is then filed once, as it stands" 
   expect score(tab) == 79 and tab.is_visible("2 of 2 ran.")
 }
 
+test "the clock turns red with ten seconds left" {
+  set_time_limit(120s)
+  tab = first_job()
+  wait(49s)
+  expect tab.texts(role(:timer)) == ["11 seconds left"] and tab.count(css(".clock .red")) == 0
+  wait(1s)
+  expect tab.texts(css(".clock .red")) == ["10 seconds left"]
+}
+
 test "a job with no clock stays open, even after one whose clock was still running" {
   set_time_limit(120s)
   tab = first_job()

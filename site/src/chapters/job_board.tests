@@ -2,7 +2,7 @@ import test_tabs { css, open_tab, wait }
 import ../model
 import ../reading { first_crowd, shows }
 import ./job_steps {
-  draw, first_job, good_drawing, good_likeness, paperclip_with, pick, sitter, slider,
+  draw, first_job, good_drawing, good_likeness, message, paperclip_with, pick, sitter, slider,
 }
 import ./screen_steps { is_in_sight }
 
@@ -22,6 +22,22 @@ test "a job shows the sitter, the average, her drawing and the crowd, and gives 
   for feature in Feature.all {
     expect not tab.has_text(css("#deadline"), words.describe(faces[0], faces, feature))
   }
+}
+
+test "a job with no clock names its sitter, and has a prompt for each slider that's missing" {
+  tab = open_tab("/")
+  tab.type("Compare with", "the budget committee")
+  expect message(tab) == "The chair is empty. Your sitter will come from the budget committee."
+  tab.click("No clock")
+  tab.click("Take a job")
+  expect message(tab) == "Auditor Paperclip is sitting for you."
+  expect tab.texts(css("#job .clock")) == ["Take your time"]
+
+  prompt = "Pick a feature to get its slider."
+  expect tab.texts(css("#job .vacant")) == [prompt, prompt, prompt]
+  pick(tab, :smile)
+  expect tab.texts(css(".push b")) == ["Smile 0"]
+  expect tab.texts(css("#job .vacant")) == [prompt, prompt]
 }
 
 test "the sliders move their own features, and nothing else" {

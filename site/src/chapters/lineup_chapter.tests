@@ -27,6 +27,26 @@ test "the sketch shows for a moment, and then the subject is in the lineup once"
   expect tab.count(css(".sketch svg")) == 1 and tab.texts(css(".scores dd")) == ["–", "–", "–", "–"]
 }
 
+test "the message follows each round from the glance to the answer, and then names the style" {
+  set_time_limit(120s)
+  tab = open_tab("/")
+  expect message(tab) == "The sketch is face down. Turn it over when you're ready."
+  for turn, ending in [
+    "That was a full caricature.",
+    "That was a stock nose.",
+    "I pushed only three features.",
+    "That was a straight portrait.",
+    "That was a full caricature.",
+  ] {
+    tab.click("Try a stranger")
+    expect message(tab) == "Look quickly…"
+    wait(2s)
+    expect message(tab) == "Who was that?"
+    tab.click("No. {turn + 1}")
+    expect message(tab).ends_with(ending)
+  }
+}
+
 test "a wrong answer shows who it was, and can't be changed" {
   tab = open_tab("/")
   tab.click(unhurried)

@@ -37,6 +37,16 @@ test "another crowd changes the average and the ranking, and leaves the subject 
   )
 }
 
+test "the verdict describes the crowd, and says where the Assembly's first feature stands" {
+  tab = open_tab("/")
+  expect tab.texts(css("#scene .verdict"))
+    == ["A bit of everything. First on the list here: long hair."]
+  tab.click(css("#scene-budget_committee"))
+  expect tab.texts(css("#scene .verdict")) == [
+    "Nobody here has smiled since spring. Hair length drops from first place to number 2 of 16.",
+  ]
+}
+
 test "the bar changes the crowd from anywhere" {
   tab = open_tab("/")
   tab.type("Compare with", "the campaign team")

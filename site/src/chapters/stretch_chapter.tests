@@ -20,6 +20,22 @@ test "the slider stretches each difference, and passes through the average" {
   expect tab.is_visible("The opposite of Minister Easel. Every difference is reversed.")
 }
 
+test "the commentary changes at the average, at the portrait and past +150%" {
+  tab = open_tab("/")
+  for (amount, commentary) in [
+    (-101, "Past the average, and each difference has changed sides."),
+    (-100, "The average. There's nothing of Minister Easel left."),
+    (-99, "Flattery. Minister Easel is fading into the crowd."),
+    (-1, "Flattery. Minister Easel is fading into the crowd."),
+    (1, "A caricature. It's less accurate, and more like Minister Easel."),
+    (150, "A caricature. It's less accurate, and more like Minister Easel."),
+    (151, "The editor will call, but it still couldn't be anyone else."),
+  ] {
+    tab.type("Exaggeration", "{amount}")
+    expect tab.texts(css("#stretch .verdict")) == [commentary]
+  }
+}
+
 test "back at zero, every feature is exactly as it was, even one that hit its limit" {
   tab = open_tab("/")
 
@@ -41,6 +57,15 @@ test "a stop glides to its exact amount, and the last one pressed wins" {
   wait(1s)
   expect tab.value("Exaggeration") == "-100"
   expect shows(tab, "#stretch .easel", average_of(first_crowd()))
+}
+
+test "with reduced motion, a stop is reached at once" {
+  set_time_limit(120s)
+  tab = open_tab("/")
+  tab.set_reduced_motion(true)
+  tab.click("Too far")
+  expect tab.value("Exaggeration") == "200" and tab.texts(css("#stretch output")) == ["+200%"]
+  expect tab.texts(css(".stops [aria-pressed=true]")) == ["Too far"]
 }
 
 test "taking hold of the slider ends a glide" {

@@ -16,6 +16,14 @@ test "at first the top three are exaggerated, and nothing else is" {
   expect tab.texts(css("#strokes .verdict b")) == ["53%"]
 }
 
+test "a sketch of one feature is captioned in the singular" {
+  tab = open_tab("/")
+  for label in ["Face width", "Mouth width"] { tab.click(css("#strokes button", text: label)) }
+  expect tab.texts(css("#strokes .some figcaption")) == ["Your 1 feature"]
+  expect tab.texts(css("#strokes .verdict"))
+    == ["With long hair, you've caught 21% of what's unusual about this face."]
+}
+
 test "the bottom three catch nothing" {
   tab = open_tab("/")
   tab.click("The bottom three")
