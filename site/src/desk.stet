@@ -69,7 +69,7 @@ pub fn invent_crowd() {
 
 // A job, its critique and a round of the lineup all end with their crowd or subject.
 fn interrupt(upset: Upset) {
-  if @newsroom.stage is :open(_) | :filed(_) { place.keep_through_upset() }
+  place.keep_through_upset(@newsroom.stage)
   @newsroom.interrupt(upset)
   @round = none
 }

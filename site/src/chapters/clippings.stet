@@ -1,8 +1,6 @@
-import browser
 import ../desk
 import ../drawing/portrait { Portrait }
 import ../job { Critique }
-import ../newsroom { most_clippings }
 import ./critique_sheet { verdict }
 import ./download { download_sketch }
 import ./lineup_game
@@ -24,16 +22,6 @@ pub view Clippings() {
       </ol>
     }
   </div>
-}
-
-// Filing a job takes down the oldest of six, so the same button of the next oldest gets its focus.
-pub fn move_focus_off_oldest() {
-  index = buttons_of(most_clippings).find_where(button => button.matches(":focus")) else return
-  buttons_of(most_clippings - 1)[index].focus(prevent_scroll: true)
-}
-
-fn buttons_of(number: Int) -> List<Element> {
-  document.query_selector_all("#clippings li:nth-child({number}) button")
 }
 
 view Clipping(critique: Critique) {

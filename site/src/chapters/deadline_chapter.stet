@@ -1,10 +1,9 @@
-import page
 import ../desk
 import ../job { Critique, passing_score }
 import ../newsroom { Stage, Upset }
-import ../place { Place, go_back_to_job_message, is_in_sight, is_job_at_middle_of_screen }
+import ../place
 import ./chapter { Chapter }
-import ./clippings { Clippings, move_focus_off_oldest }
+import ./clippings { Clippings }
 import ./critique_sheet { CritiqueSheet, verdict }
 import ./job_board { JobBoard }
 
@@ -14,12 +13,17 @@ pub view DeadlineChapter() {
 
   fn take_job() {
     desk.take_job(not @is_untimed)
-    go_to_message()
+    place.glide_to_message()
   }
 
   fn file_job() {
     desk.file_job()
-    go_to_message()
+    place.glide_to_message()
+  }
+
+  fn file_at_zero() {
+    place.keep_through_zero()
+    desk.file_job()
   }
 
   <Chapter id="deadline" number={9} title="On deadline">
@@ -48,34 +52,6 @@ pub view DeadlineChapter() {
       "it makes, and take the next job."
     </p>
   </Chapter>
-}
-
-// The button that she pressed is about to go, and what replaces it starts at the message.
-fn go_to_message() {
-  Window.focus("job-message")
-  Window.scroll_to("job")
-}
-
-// She may be anywhere in the essay by now, and is only taken to the verdict if she's at the job.
-action file_at_zero() {
-  queue if running
-
-  is_over_sheet = is_job_at_middle_of_screen()
-  sees_job = is_over_sheet or is_in_sight("#job .hers") or is_in_sight(".board :focus")
-  is_at_job = sees_job and not page.exists(":focus:not(#job, #job *)")
-  place = Place.here()
-  move_focus_off_oldest()
-  desk.file_job()
-  if is_at_job {
-    Window.scroll_into_view("job-message")
-    Window.focus("job-message")
-  } else {
-    await next_draw()
-    place.restore()
-
-    // All that she was looking at has gone, so there's no place to keep.
-    if is_over_sheet and place.focus_top is none { go_back_to_job_message() }
-  }
 }
 
 view Message(stage: Stage) {

@@ -1,10 +1,10 @@
-import browser
 import ../desk
 import ../draft { Notches, most_notches }
 import ../drawing/portrait { Portrait }
 import ../face { Feature }
 import ../job { Job }
 import ../picks { most_picks }
+import ../place
 import ../words
 import ./company { Company }
 import ./countdown { Countdown }
@@ -60,11 +60,6 @@ pub view JobBoard(job: Job, on.file, on.run_out) {
 view Slider(feature: Feature, notches: Notches, is_stopped: Bool, on.push: Notches) {
   (below, above) = words.extremes(feature)
 
-  // The focus is what says that she's at the job, and a finger's drag doesn't move it.
-  fn take_focus() {
-    document.element("#push-{feature.name} input").focus(prevent_scroll: true)
-  }
-
   <div id="push-{feature.name}" class="push">
     <b>"{feature.label} " <span class="red">{signed(notches)}</span></b>
     <small class="limit" role="status">
@@ -85,10 +80,10 @@ view Slider(feature: Feature, notches: Notches, is_stopped: Bool, on.push: Notch
       step="1"
       value={notches}
       on.input={
-        take_focus()
+        place.focus_slider(feature)
         on.push(value)
       }
-      on.pointerup={take_focus()}
+      on.pointerup={place.focus_slider(feature)}
     />
     <small class="extreme">{below}</small>
     <small class="extreme">{above}</small>
