@@ -6,11 +6,9 @@ import ./crowd { Crowd }
 import ./drawing/calipers
 import ./drawing/sketch
 import ./model
-import ./reading { shows }
+import ./reading { doodle_seat, faces_in, first_crowd, people_in, shows }
 
 with test_tabs
-
-const doodle: Seat = 10
 
 data Lesson { tab: BrowserTab, cast: Cast, crowd: Crowd, face: Face, order: List<Feature> }
 
@@ -18,9 +16,9 @@ fn lesson_in(place: Scene) -> Lesson {
   tab = open_tab("/")
   tab.click("Mayor Doodle")
   tab.type("Compare with", place.label)
-  company = cast.gather(1, place, cast.assembly(1), doodle)
+  company = people_in(place, subject: doodle_seat)
   members = cast.faces_of(company)
-  face = members[doodle]
+  face = members[doodle_seat]
   Lesson { tab, cast: company, crowd: members, face, order: model.ranking(face, members) }
 }
 
@@ -90,7 +88,7 @@ test "a mark stays as it was given in every crowd, while the ranking follows the
   tab.click(button)
   for visited in Scene.all[..] + [home] {
     tab.click(css("#scene-{visited.name}"))
-    members = cast.faces_of(cast.gather(1, visited, cast.assembly(1), doodle))
+    members = faces_in(visited, subject: doodle_seat)
     ranked = model.ranking(face, members)
     phrases = ranked.map(feature => words.describe(face, members, feature))
     opening = if visited == home { "You" } else { "In {home.label}, you" }
@@ -176,7 +174,7 @@ test "the witness is shown, and remembers, the current crowd" {
   expect shows(
     tab,
     "#own-differences .others > :first-child",
-    model.stretched(members[doodle + 1], members, 150),
+    model.stretched(members[doodle_seat + 1], members, 150),
   )
 
   drawing = caricature.with_stock_nose(face, 150)
@@ -213,7 +211,7 @@ test "the three features, the note and its download are from the current crowd" 
 test "each card keeps to its own crowd, whichever is current" {
   Lesson { tab, face, .. } = lesson_in(Scene.all[each(0..4)])
   for place in Scene.all {
-    members = cast.faces_of(cast.gather(1, place, cast.assembly(1), doodle))
+    members = faces_in(place, subject: doodle_seat)
     top = model.ranking(face, members)
     expect shows(tab, "#scene-{place.name}", model.stretched(face, members, 120))
     expect tab.texts(css("#scene-{place.name} .phrase"))
@@ -223,7 +221,7 @@ test "each card keeps to its own crowd, whichever is current" {
 
 test "the Assembly's top feature is followed into the current crowd" {
   Lesson { tab, face, order, .. } = lesson_in(Scene.all[each(1..4)])
-  top = model.ranking(face, cast.faces_of(cast.assembly(1)))[0]
+  top = model.ranking(face, first_crowd())[0]
   place = order.find(top) else panic("unranked")
   expect tab.has_text(
     css("#scene .verdict"),

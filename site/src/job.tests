@@ -1,10 +1,10 @@
-import ./cast { assembly, gather }
 import ./helpers { Pushes, draft_of }
 import ./model
+import ./reading { people_in }
 
 fn critique_of(seat: Seat, pushes: Pushes) -> Critique {
   Job {
-    people: assembly(1),
+    people: people_in(:assembly),
     scene: :assembly,
     seat,
     is_timed: true,
@@ -31,7 +31,7 @@ test "the average, the cartoonist and the witness go by the job's crowd" (
   seat: Seat,
   pushes: Pushes,
 ) {
-  people = gather(seed, scene, assembly(seed), 5)
+  people = people_in(scene, seed: seed)
   faces = faces_of(people)
   given = Job { people, scene, seat, is_timed: true, draft: draft_of(pushes) }.critique()
   top = model.ranking(faces[seat], faces)

@@ -1,7 +1,7 @@
-import ./cast { Scene, Seat, assembly, faces_of, gather }
+import ./cast { Scene, Seat }
 import ./helpers { draft_of, face_with }
 import ./model
-import ./reading { first_crowd }
+import ./reading { faces_in, first_crowd }
 
 type Place = Int where 0 <= it < 16
 
@@ -12,7 +12,7 @@ test "marks and scores agree with the plain model" (
   seat: Seat,
   moves: List<(Place, Notches)>,
 ) {
-  faces = faces_of(gather(seed, scene, assembly(seed), 5))
+  faces = faces_in(scene, seed: seed)
   sitter = faces[seat]
   order = model.ranking(sitter, faces)
   pushed = draft_of(moves.map(((place, notches)) => (order[place], notches)))

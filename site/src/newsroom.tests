@@ -1,7 +1,8 @@
-import ./cast { assembly }
+import ./cast
 import ./draft { Notches }
 import ./helpers { draft_of }
 import ./model
+import ./reading { people_in }
 
 type Step = take_job(Seat) | draw_well | file | interrupt(Upset)
 
@@ -16,7 +17,7 @@ fn good_draft(job: Job) -> Draft {
 test "in any order of steps, the clippings and the tally agree with a plain list" (
   steps: List<Step>,
 ) {
-  people = assembly(1)
+  people = people_in(:assembly)
   var room = Newsroom(), filed = List<Critique>(), open: Job? = none, last_seat = -1
   for step in steps {
     match step {
@@ -56,7 +57,7 @@ test "in any order of steps, the clippings and the tally agree with a plain list
 
 test "everyone but the subject sits in turn, and then it starts again" {
   subject = Seat(each(0, 5, 23))
-  people = assembly(1)
+  people = people_in(:assembly)
   others = people.filter(person => person != people[subject])
   var room = Newsroom()
   for sitter in others + others {

@@ -1,8 +1,9 @@
-import ./cast { Scene, assembly, gather }
+import ./cast { Scene }
 import ./helpers { Pushes, draft_of }
 import ./job { Job }
 import ./lineup { lineup_size }
 import ./model
+import ./reading { easel_seat, people_in }
 
 test "every round has six different people, and just one right answer" (
   seed: Int,
@@ -10,7 +11,7 @@ test "every round has six different people, and just one right answer" (
   seat: Seat,
   place: u8,
 ) {
-  people = gather(seed, scene, assembly(seed), 5)
+  people = people_in(scene, seed: seed)
   round = Round(people, seat, people[seat].face, place % 6)
   expect Set.of(round.lineup.people.map(person => person.name)).size == lineup_size
   for answer in 0..lineup_size {
@@ -21,7 +22,7 @@ test "every round has six different people, and just one right answer" (
 }
 
 test "only the first answer counts" {
-  people = assembly(1)
+  people = people_in(:assembly)
   var round = Round(people, 0, people[0].face, 2)
   expect round.give_answer(1) and not round.give_answer(2)
   expect not round.is_won()
@@ -29,20 +30,20 @@ test "only the first answer counts" {
 
 // The seats were worked out from the first crowd's measurements with a separate calculator.
 test "the decoys are the five who are most like the subject" {
-  people = assembly(1)
-  expect Round(people, 5, people[5].face, 0).lineup.people
-    == [5, 19, 7, 3, 12, 17].map(seat => people[seat])
+  people = people_in(:assembly)
+  expect Round(people, easel_seat, people[easel_seat].face, 0).lineup.people
+    == [easel_seat, 19, 7, 3, 12, 17].map(seat => people[seat])
 }
 
 test "a stranger's sketch is of the lineup's subject" (seed: Int, scene: Scene, seat: Seat) {
-  people = gather(seed, scene, assembly(seed), 5)
+  people = people_in(scene, seed: seed)
   round = Round.of_stranger(people, seat, :portrait, 3)
   expect round.lineup.people.size == 6 and round.lineup.people[3].face == round.sketch
 }
 
 test "twins are passed over while there's anyone else to stand in" {
   others = each(0, 4, 5, 23)
-  var people = assembly(1)
+  var people = people_in(:assembly)
   for seat in others + 1..24 { people[seat].face = people[0].face }
   lineup = Round(people, 0, people[0].face, 5).lineup
   expect lineup.people.size == min(6, others + 1) and lineup.people.last() == people[0]
@@ -59,7 +60,7 @@ test "in its own crowd, a clipping has the lineup of any other round" (
   pushes: Pushes,
   place: u8,
 ) {
-  people = gather(seed, scene, assembly(seed), 5)
+  people = people_in(scene, seed: seed)
   round = Round.of_clipping(people, clipping_of(people, scene, seat, pushes), place % 6)
   expect round.sketch == draft_of(pushes).drawing(people[seat].face)
   expect round.lineup == Round.of_stranger(people, seat, :portrait, place % 6).lineup
@@ -73,9 +74,9 @@ test "in any crowd, a clipping's sitter stands with the five most alike who have
   seat: Seat,
   pushes: Pushes,
 ) {
-  clipping = clipping_of(gather(seed, scenes.0, assembly(seed), 5), scenes.0, seat, pushes)
+  clipping = clipping_of(people_in(scenes.0, seed: seed), scenes.0, seat, pushes)
   later_seed = Int(seed) + Int(is_invented_again)
-  people = gather(later_seed, scenes.1, assembly(later_seed), subject)
+  people = people_in(scenes.1, seed: later_seed, subject: subject)
   others = people.filter(it => it.name != clipping.sitter.name)
   decoys = others.sorted_by(it => -model.likeness(clipping.sitter.face, it.face, faces_of(people)))
   round = Round.of_clipping(people, clipping, 0)
@@ -83,7 +84,7 @@ test "in any crowd, a clipping's sitter stands with the five most alike who have
 }
 
 test "a sitter's namesake is passed over, however alike they are" {
-  var people = assembly(1)
+  var people = people_in(:assembly)
   clipping = clipping_of(people, :assembly, 0, [])
   people[0].face.set(:smile, clipping.sitter.face.of(:smile) + 1)
   lineup = Round.of_clipping(people, clipping, 0).lineup

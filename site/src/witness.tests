@@ -1,7 +1,8 @@
 import ./caricature { exaggerate, with_stock_nose }
-import ./cast { Scene, assembly, faces_of, gather }
+import ./cast { Scene }
 import ./crowd { deviations }
 import ./helpers { face_with }
+import ./reading { faces_in }
 
 // Each is one spread from the average in both its nose and its chin.
 fn corners() -> Crowd {
@@ -25,7 +26,7 @@ test "the average is like nobody" {
 test "caricatures are recognized, and stock noses often aren't" {
   seed = each(0..25)
   for scene in Scene.all {
-    faces = faces_of(gather(seed, scene, assembly(seed), 5))
+    faces = faces_in(scene, seed: seed)
     witness = Witness(faces)
     average = average_of(faces)
     expect witness.count_recognized(faces.map(face => exaggerate(face, average, 200))) == 24
@@ -38,7 +39,7 @@ test "under the full stock nose, those recognized nearly all had a nose above th
   scene = Scene.all[each(0..4)]
   var noses = List<F64>()
   for seed in 0..25 {
-    faces = faces_of(gather(seed, scene, assembly(seed), 5))
+    faces = faces_in(scene, seed: seed)
     witness = Witness(faces)
     for seat, face in faces {
       if witness.suspects(with_stock_nose(face, 200))[0].seat != seat { continue }

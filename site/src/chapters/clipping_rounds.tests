@@ -1,9 +1,10 @@
-// Rounds that start from a clipping. The names and figures are from the ticket's cases.
+// Rounds that start from a clipping. The page's owner gave these names and figures, for the crowds
+// that the page opens on.
 import test_tabs { BrowserTab, css, open_tab, role, wait }
-import ../cast { Scene, Seat, assembly, gather }
+import ../cast { Scene }
 import ../face { Face }
 import ../model
-import ../reading { easel, first_crowd, shows }
+import ../reading { doodle_seat, easel, first_crowd, people_in, shows }
 import ./job_steps {
   backward_drawing, backward_likeness, delegate_likeness, file_job, good_drawing, good_likeness,
 }
@@ -33,7 +34,10 @@ fn pick(tab: BrowserTab, face: Face) {
 
 // Who in the first Assembly is in the lineup, going by their faces.
 fn members_standing(tab: BrowserTab) -> List<Text> {
-  assembly(1).filter(it => not numbers_of(tab, it.face).is_empty()).map(it => it.name).sorted()
+  people_in(:assembly)
+    .filter(it => not numbers_of(tab, it.face).is_empty())
+    .map(it => it.name)
+    .sorted()
 }
 
 fn expect_full_glance(tab: BrowserTab, sketch: Face) {
@@ -66,7 +70,7 @@ test "a spiked drawing can be lined up again and again, face up, with its sitter
   tab.click(button_for("Senator Paperclip"))
   wait(5s)
   expect shows(tab, ".sketch", backward_drawing()) and members_standing(tab) == paperclips_lineup
-  pick(tab, first_crowd()[10])
+  pick(tab, first_crowd()[doodle_seat])
   expect message(tab)
     == "No, you picked Mayor Doodle. It was Senator Paperclip. That was your clipping."
 
@@ -135,7 +139,7 @@ test "a delegate's clipping is lined up among the campaign team" {
   tab.type("Compare with", "the campaign team")
   file_job(tab, delegate_likeness)
   tab.click(button_for("Delegate Paperclip"))
-  delegate = gather(1, :campaign_team, assembly(1), 5)[0].face
+  delegate = people_in(:campaign_team)[0].face
   var drawn = copy delegate
   drawn.set(:jaw_width, 471)
   drawn.set(:nose_length, 120)
@@ -158,7 +162,7 @@ test "a sitter from an earlier crowd stands once, with five from the current one
   expect_full_glance(tab, good_drawing())
   pick(tab, first_crowd()[0])
   expect message(tab) == "Yes, it's Senator Paperclip. That was your clipping."
-  expect count_named(tab, gather(1, scene, assembly(1), 5)) == 5
+  expect count_named(tab, people_in(scene)) == 5
 }
 
 test "a clipping can be lined up after a new subject or a new crowd, which drop its round" {
@@ -186,7 +190,7 @@ test "a contestant doesn't meet their namesake from the next subject's contest" 
   tab.click("Show me another face")
   tab.click(unhurried)
   tab.click(button_for("Contestant Paperclip"))
-  pick(tab, gather(1, :lookalikes, assembly(1), 5)[0].face)
+  pick(tab, people_in(:lookalikes)[0].face)
   expect message(tab) == "Yes, it's Contestant Paperclip. That was your clipping."
   expect Set.of(tab.texts(css(".wall .placard"))).size == 6
 }
@@ -278,7 +282,7 @@ test "chapter 8's words are true of every kind of round, and the same for each u
     wordings.add(tab.texts(css("#lineup")))
     promised = promised_from(tab, scene)
     tab.click("No. 1")
-    expect count_named(tab, gather(1, scene, assembly(1), 5)) >= promised
+    expect count_named(tab, people_in(scene)) >= promised
   }
 
   expect wordings.size == 1

@@ -1,8 +1,7 @@
-// The figures here are from the ticket's cases.
+// The page's owner gave these marks and scores, for the first sitters of a fresh page.
 import test_tabs { css, open_tab }
-import ../cast
 import ../model
-import ../reading { first_crowd, shows }
+import ../reading { doodle_seat, faces_in, first_crowd, shows }
 import ./job_steps {
   backward_drawing, backward_likeness, delegate_likeness, file_job, good_drawing, good_likeness,
   marks, message, score,
@@ -62,7 +61,7 @@ test "three Backward pushes are spiked for both reasons" {
   tab = open_tab("/")
   file_job(tab, backward_likeness)
   expect marks(tab) == ["Backward: long hair", "Backward: wide face", "Backward: low forehead"]
-  expect score(tab) == 0 and shows(tab, ".critique .named", first_crowd()[10])
+  expect score(tab) == 0 and shows(tab, ".critique .named", first_crowd()[doodle_seat])
   expect message(tab)
     == "Spiked. The score is under 50. The witness took Senator Paperclip for Mayor Doodle."
 }
@@ -106,7 +105,7 @@ test "the critique shows the sitter and the average, though the witness named so
   mine = model.stretched(faces[0], faces, 120, chosen: [:hair_length, :face_width, :forehead])
   for (place, face) in [
     (".hers", backward_drawing()), (".mine", mine), (".average", model.average(faces)),
-    (".sitter", faces[0]), (".named", faces[10]),
+    (".sitter", faces[0]), (".named", faces[doodle_seat]),
   ] {
     expect shows(tab, ".critique {place}", face)
     (box, plate) = (tab.bounding_box(css(".critique {place}")), tab.bounding_box(css("#job")))
@@ -121,7 +120,7 @@ test "a critique's average is that of the job's crowd" {
   tab = open_tab("/")
   tab.type("Compare with", "the campaign team")
   file_job(tab, delegate_likeness)
-  faces = cast.faces_of(cast.gather(1, :campaign_team, cast.assembly(1), 5))
+  faces = faces_in(:campaign_team)
   expect score(tab) == 100 and shows(tab, ".critique .average", model.average(faces))
   expect shows(tab, ".critique .sitter", faces[0])
   expect tab.texts(css(".critique figcaption")) == [

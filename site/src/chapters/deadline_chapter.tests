@@ -1,8 +1,7 @@
 import test_tabs { css, open_tab, wait }
-import ../cast
 import ../drawing/picture_file
 import ../model
-import ../reading { shows }
+import ../reading { faces_in, shows }
 import ./job_steps {
   draw, file_job, first_job, good_drawing, good_likeness, marks, message, score, sitter,
 }
@@ -34,7 +33,7 @@ test "a new crowd drops the job, and keeps the clippings and the place in the or
   expect tab.is_visible("1 of 1 ran.")
 
   tab.click("Take a job")
-  faces = cast.faces_of(cast.gather(1, :campaign_team, cast.assembly(1), 5))
+  faces = faces_in(:campaign_team)
   expect sitter(tab) == "Delegate Scribble" and shows(tab, "#job .average", model.average(faces))
   expect shows(tab, "#job .company .subject", faces[2])
   draw(tab, [(:forehead, -2), (:chin_length, -1)])

@@ -1,4 +1,4 @@
-import test_tabs { css, open_tab, wait }
+import test_tabs { css, open_tab }
 import ../model
 import ../reading { first_crowd, shows }
 import ./job_steps {

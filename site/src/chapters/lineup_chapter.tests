@@ -1,10 +1,10 @@
 import test_tabs { css, open_tab, wait }
 import ../caricature { exaggerate, with_stock_nose }
-import ../cast { Scene, assembly, faces_of, gather }
+import ../cast { Scene, faces_of }
 import ../crowd { average_of, rank }
 import ../face { Face }
 import ../model
-import ../reading { easel, first_crowd, shows }
+import ../reading { doodle_seat, easel, first_crowd, people_in, shows }
 import ./lineup_steps { count_named, message, numbers_of, unhurried }
 
 with test_tabs
@@ -70,7 +70,7 @@ fn sketch_for(turn: Int, face: Face, crowd: [Face]) -> Face {
 test "strangers from the current crowd are drawn in each style by turns, and scored by style" {
   set_time_limit(120s)
   scene = Scene.all[each(0..4)]
-  people = gather(1, scene, assembly(1), 5)
+  people = people_in(scene)
   crowd = faces_of(people)
   tab = open_tab("/")
   tab.type("Compare with", scene.label)
@@ -99,14 +99,15 @@ test "strangers from the current crowd are drawn in each style by turns, and sco
 
 test "the reader's own sketch and its lineup are of their subject, in the current crowd" {
   scene = Scene.all[each(0..4)]
-  people = gather(1, scene, assembly(1), 10)
+  people = people_in(scene, subject: doodle_seat)
   tab = open_tab("/")
   tab.click("Mayor Doodle")
   tab.type("Compare with", scene.label)
   tab.click(unhurried)
   tab.click("Test my sketch")
-  expect shows(tab, ".sketch", sketch_for(2, people[10].face, faces_of(people)))
-  [number] = numbers_of(tab, people[10].face) else panic("the subject isn't there exactly once")
+  expect shows(tab, ".sketch", sketch_for(2, people[doodle_seat].face, faces_of(people)))
+  [number] =
+    numbers_of(tab, people[doodle_seat].face) else panic("the subject isn't there exactly once")
   tab.click("No. {number}")
   expect message(tab) == "Yes, it's Mayor Doodle. That was your own sketch."
   expect count_named(tab, people) == 6
@@ -145,7 +146,6 @@ test "changing the crowd in mid-round drops the round, and the next is from the 
 
   tab.click("Test my sketch")
   wait(2s)
-  expect gather(1, :lookalikes, assembly(1), 5).sum(person => numbers_of(tab, person.face).size)
-    == 6
+  expect people_in(:lookalikes).sum(person => numbers_of(tab, person.face).size) == 6
   expect numbers_of(tab, easel()).size == 1
 }

@@ -1,9 +1,9 @@
 // The figures here were worked out from the first crowd's measurements with a separate calculator.
 import test_tabs { css, open_tab }
 import ../caricature { exaggerate, with_stock_nose }
-import ../cast { assembly, faces_of, gather }
+import ../cast { faces_of }
 import ../crowd { average_of }
-import ../reading { easel, first_crowd, shows }
+import ../reading { easel, first_crowd, people_in, shows }
 import ../witness { Witness }
 
 with test_tabs
@@ -38,7 +38,7 @@ test "the witness and the row of others are from the current crowd" {
   tab = open_tab("/")
   tab.type("Compare with", "the budget committee")
   tab.type("How hard to push", "150")
-  committee = gather(1, :budget_committee, assembly(1), 5)
+  committee = people_in(:budget_committee)
   suspects = Witness(faces_of(committee)).suspects(with_stock_nose(easel(), 150))
   expect tab.texts(css("#stock-nose .name"))[..2]
     == suspects[..2].map(it => committee[it.seat].name)

@@ -1,15 +1,15 @@
 import test_tabs { css, open_tab }
 import ../caricature { exaggerate }
-import ../cast { Scene, assembly, faces_of, gather }
+import ../cast { Scene }
 import ../crowd { average_of, rank }
-import ../reading { easel, shows }
+import ../reading { easel, faces_in, shows }
 
 with test_tabs
 
 test "each card caricatures the same face against its own crowd" {
   tab = open_tab("/")
   for scene in Scene.all {
-    average = average_of(faces_of(gather(1, scene, assembly(1), 5)))
+    average = average_of(faces_in(scene))
     expect shows(tab, "#scene-{scene.name}", exaggerate(easel(), average, 120))
   }
 
@@ -23,7 +23,7 @@ test "another crowd changes the average and the ranking, and leaves the subject 
   tab = open_tab("/")
   tab.click("Just tell me")
   tab.click(css("#scene-lookalikes"))
-  contest = faces_of(gather(1, :lookalikes, assembly(1), 5))
+  contest = faces_in(:lookalikes)
   expect tab.value("Compare with") == "lookalikes"
   expect shows(tab, "#average .result", average_of(contest))
   expect shows(tab, ".company > :first-child", contest[0])
