@@ -2,6 +2,7 @@
 // in all four crowds, with a subject other than the first, and compare it with the plain model.
 import test_tabs { BrowserTab, css, open_tab }
 import ./cast { Cast }
+import ./chapters/guess_steps { guess_features }
 import ./crowd { Crowd }
 import ./drawing/calipers
 import ./drawing/sketch
@@ -61,7 +62,7 @@ test "the guess is marked against the current crowd" {
   expect shows(tab, "#guess figure.subject", face) and shows(tab, "#guess .average", center)
   expect tab.attribute(css("#guess .tracing"), "d") == sketch.tracing(center)
 
-  for place in [0, 2, 3] { tab.click(css("#guess button", text: order[place].label)) }
+  for place in [0, 2, 3] { guess_features(tab, [order[place].label]) }
   tab.click("Check my eye")
   expect tab.texts(css("#verdict"))
     == ["What stands out: {words.listed(lesson.phrases(order[..3]))}. You found 2 of the three."]
@@ -84,7 +85,7 @@ test "a mark stays as it was given in every crowd, while the ranking follows the
   )
 
   guessed = places.map(place => order[place])
-  for feature in guessed { tab.click(css("#guess button", text: feature.label)) }
+  for feature in guessed { guess_features(tab, [feature.label]) }
   tab.click(button)
   for visited in Scene.all[..] + [home] {
     tab.click(css("#scene-{visited.name}"))

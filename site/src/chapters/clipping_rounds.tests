@@ -8,28 +8,22 @@ import ../reading { doodle_seat, easel, first_crowd, people_in, shows }
 import ./job_steps {
   backward_drawing, backward_likeness, delegate_likeness, file_job, good_drawing, good_likeness,
 }
-import ./lineup_steps { count_named, message, numbers_of, unhurried }
+import ./lineup_steps {
+  choose_face, count_named, line_up, line_up_button, lineup_message, no_scores, numbers_of,
+  scoreboard, unhurried,
+}
 
 with test_tabs
-
-const no_scores: List<Text> = ["–", "–", "–", "–"]
 
 const paperclips_lineup: List<Text> = [
   "Governor Thumbtack", "Judge Charcoal", "Mayor Doodle", "Senator Clipboard", "Senator Paperclip",
   "Senator Pastel",
 ]
 
-fn button_for(name: Str) -> Text { "Line it up: your drawing of {name}" }
-
 fn with_good_clipping() -> BrowserTab {
   tab = open_tab("/")
   file_job(tab, good_likeness)
   tab
-}
-
-fn pick(tab: BrowserTab, face: Face) {
-  [number] = numbers_of(tab, face) else panic("that face isn't there exactly once")
-  tab.click("No. {number}")
 }
 
 // Who in the first Assembly is in the lineup, going by their faces.
@@ -52,12 +46,12 @@ test "a clipping is played as a round, which changes nothing in chapter 9 or the
   set_time_limit(120s)
   tab = with_good_clipping()
   chapter = tab.texts(css("#deadline"))
-  tab.press_in(button_for("Senator Paperclip"), each("enter", "space"))
+  tab.press_in(line_up_button("Senator Paperclip"), each("enter", "space"))
   expect_full_glance(tab, good_drawing())
   expect members_standing(tab) == paperclips_lineup
-  pick(tab, first_crowd()[0])
-  expect message(tab) == "Yes, it's Senator Paperclip. That was your clipping."
-  expect tab.texts(css(".scores dd")) == no_scores and tab.texts(css("#deadline")) == chapter
+  choose_face(tab, first_crowd()[0])
+  expect lineup_message(tab) == "Yes, it's Senator Paperclip. That was your clipping."
+  expect scoreboard(tab) == no_scores and tab.texts(css("#deadline")) == chapter
   expect tab.count(css(".critique")) == 1 and tab.is_visible("1 of 1 ran.")
   expect shows(tab, "#clippings", good_drawing())
 }
@@ -67,30 +61,30 @@ test "a spiked drawing can be lined up again and again, face up, with its sitter
   tab = open_tab("/")
   file_job(tab, backward_likeness)
   tab.click(unhurried)
-  tab.click(button_for("Senator Paperclip"))
+  line_up(tab, "Senator Paperclip")
   wait(5s)
   expect shows(tab, ".sketch", backward_drawing()) and members_standing(tab) == paperclips_lineup
-  pick(tab, first_crowd()[doodle_seat])
-  expect message(tab)
+  choose_face(tab, first_crowd()[doodle_seat])
+  expect lineup_message(tab)
     == "No, you picked Mayor Doodle. It was Senator Paperclip. That was your clipping."
 
   var places = Set<List<Int>>()
   for _ in 0..6 {
-    tab.click(button_for("Senator Paperclip"))
+    line_up(tab, "Senator Paperclip")
     places.add(numbers_of(tab, first_crowd()[0]))
-    pick(tab, first_crowd()[0])
-    expect message(tab) == "Yes, it's Senator Paperclip. That was your clipping."
+    choose_face(tab, first_crowd()[0])
+    expect lineup_message(tab) == "Yes, it's Senator Paperclip. That was your clipping."
   }
 
   expect places.size > 1 and tab.texts(css("#clippings .outcome")) == ["Score 0. Spiked."]
-  expect tab.texts(css(".scores dd")) == no_scores and tab.is_visible("0 of 1 ran.")
+  expect scoreboard(tab) == no_scores and tab.is_visible("0 of 1 ran.")
 }
 
 test "one clipping's round replaces another's, and has a full glance of its own" {
   set_time_limit(120s)
   tab = with_good_clipping()
   file_job(tab, [(:jaw_width, 3), (:ear_size, -2)])
-  tab.click(button_for("Senator Clipboard"))
+  line_up(tab, "Senator Clipboard")
   wait(2s)
   expect members_standing(tab) == [
     "Governor Thumbtack", "Judge Charcoal", "Judge Stencil", "Minister Easel", "Senator Clipboard",
@@ -99,11 +93,11 @@ test "one clipping's round replaces another's, and has a full glance of its own"
 
   is_in_mid_glance = each(false, true)
   if is_in_mid_glance {
-    tab.click(button_for("Senator Clipboard"))
+    line_up(tab, "Senator Clipboard")
     wait(1s)
   }
 
-  tab.click(button_for("Senator Paperclip"))
+  line_up(tab, "Senator Paperclip")
   expect_full_glance(tab, good_drawing())
   expect members_standing(tab) == paperclips_lineup
 }
@@ -113,24 +107,24 @@ test "a stranger's round is replaced unscored, and the other rounds go on as bef
   tab = with_good_clipping()
   tab.click("Try a stranger")
   wait(each(1s, 2s))
-  tab.click(button_for("Senator Paperclip"))
+  line_up(tab, "Senator Paperclip")
   expect_full_glance(tab, good_drawing())
   tab.click("No. 1")
-  expect tab.texts(css(".scores dd")) == no_scores
+  expect scoreboard(tab) == no_scores
 
   tab.click("Try a stranger")
   wait(2s)
   tab.click("No. 1")
-  expect message(tab).ends_with("That was a full caricature.")
-  scores: List<Text> = ["{Int(message(tab).starts_with("Yes"))} of 1", "–", "–", "–"]
-  expect tab.texts(css(".scores dd")) == scores
+  expect lineup_message(tab).ends_with("That was a full caricature.")
+  scores: List<Text> = ["{Int(lineup_message(tab).starts_with("Yes"))} of 1", "–", "–", "–"]
+  expect scoreboard(tab) == scores
 
   tab.click("Test my sketch")
   top = model.ranking(easel(), first_crowd())
   expect_full_glance(tab, model.stretched(easel(), first_crowd(), 120, chosen: top[..3]))
-  pick(tab, easel())
-  expect message(tab) == "Yes, it's Minister Easel. That was your own sketch."
-  expect tab.texts(css(".scores dd")) == scores
+  choose_face(tab, easel())
+  expect lineup_message(tab) == "Yes, it's Minister Easel. That was your own sketch."
+  expect scoreboard(tab) == scores
 }
 
 test "a delegate's clipping is lined up among the campaign team" {
@@ -138,15 +132,15 @@ test "a delegate's clipping is lined up among the campaign team" {
   tab = open_tab("/")
   tab.type("Compare with", "the campaign team")
   file_job(tab, delegate_likeness)
-  tab.click(button_for("Delegate Paperclip"))
+  line_up(tab, "Delegate Paperclip")
   delegate = people_in(:campaign_team)[0].face
   var drawn = copy delegate
   drawn.set(:jaw_width, 471)
   drawn.set(:nose_length, 120)
   drawn.set(:brow_height, 271)
   expect_full_glance(tab, drawn)
-  pick(tab, delegate)
-  expect message(tab) == "Yes, it's Delegate Paperclip. That was your clipping."
+  choose_face(tab, delegate)
+  expect lineup_message(tab) == "Yes, it's Delegate Paperclip. That was your clipping."
   expect tab.texts(css(".wall .placard")).sorted() == [
     "Delegate Foolscap", "Delegate Gouache", "Delegate Notepad", "Delegate Paperclip",
     "Delegate Stapler", "Delegate Stencil",
@@ -158,27 +152,27 @@ test "a sitter from an earlier crowd stands once, with five from the current one
   scene = Scene.all[each(1..4)]
   tab = with_good_clipping()
   tab.type("Compare with", scene.label)
-  tab.click(button_for("Senator Paperclip"))
+  line_up(tab, "Senator Paperclip")
   expect_full_glance(tab, good_drawing())
-  pick(tab, first_crowd()[0])
-  expect message(tab) == "Yes, it's Senator Paperclip. That was your clipping."
+  choose_face(tab, first_crowd()[0])
+  expect lineup_message(tab) == "Yes, it's Senator Paperclip. That was your clipping."
   expect count_named(tab, people_in(scene)) == 5
 }
 
 test "a clipping can be lined up after a new subject or a new crowd, which drop its round" {
   set_time_limit(120s)
   tab = with_good_clipping()
-  tab.click(button_for("Senator Paperclip"))
+  line_up(tab, "Senator Paperclip")
   wait(1s)
   tab.click(each("Senator Paperclip", "Mayor Doodle", "Invent a new crowd"))
   expect tab.count(css(".sketch svg")) == 0
   wait(2s)
   expect tab.count(css(".wall button")) == 0
 
-  tab.click(button_for("Senator Paperclip"))
+  line_up(tab, "Senator Paperclip")
   expect_full_glance(tab, good_drawing())
-  pick(tab, first_crowd()[0])
-  expect message(tab) == "Yes, it's Senator Paperclip. That was your clipping."
+  choose_face(tab, first_crowd()[0])
+  expect lineup_message(tab) == "Yes, it's Senator Paperclip. That was your clipping."
 }
 
 // The new contestant is rolled from the same dice as the sitter, and so is very like them.
@@ -189,9 +183,9 @@ test "a contestant doesn't meet their namesake from the next subject's contest" 
   file_job(tab, [])
   tab.click("Show me another face")
   tab.click(unhurried)
-  tab.click(button_for("Contestant Paperclip"))
-  pick(tab, people_in(:lookalikes)[0].face)
-  expect message(tab) == "Yes, it's Contestant Paperclip. That was your clipping."
+  line_up(tab, "Contestant Paperclip")
+  choose_face(tab, people_in(:lookalikes)[0].face)
+  expect lineup_message(tab) == "Yes, it's Contestant Paperclip. That was your clipping."
   expect Set.of(tab.texts(css(".wall .placard"))).size == 6
 }
 
@@ -203,7 +197,7 @@ test "the whole sketch is in sight below the bar for the whole glance" {
   tab.resize(width, height)
   file_job(tab, [])
   expect not tab.overflows_horizontally(css("html"))
-  tab.click(button_for("Senator Paperclip"))
+  line_up(tab, "Senator Paperclip")
   expect tab.is_focused(css("#lineup-message"))
   for pause in [0ms, 50ms, 450ms, 950ms] {
     wait(pause)
@@ -219,7 +213,7 @@ test "an open job runs on, and is filed at zero without disturbing the round" {
   tab.resize(width, height)
   tab.click("Take a job")
   wait(10s)
-  tab.click(button_for("Senator Paperclip"))
+  line_up(tab, "Senator Paperclip")
   before = tab.bounding_box(css("#lineup-message")).y
   wait(49s)
   expect tab.texts(role(:timer)) == ["1 second left"] and tab.is_visible("1 of 1 ran.")
@@ -228,17 +222,17 @@ test "an open job runs on, and is filed at zero without disturbing the round" {
   wait(1s)
   expect tab.is_focused(css("#lineup-message"))
   expect tab.bounding_box(css("#lineup-message")).y == before
-  pick(tab, first_crowd()[0])
-  expect message(tab) == "Yes, it's Senator Paperclip. That was your clipping."
+  choose_face(tab, first_crowd()[0])
+  expect lineup_message(tab) == "Yes, it's Senator Paperclip. That was your clipping."
 }
 
 test "a round keeps its drawing when its clipping comes off the wall" {
   set_time_limit(120s)
   tab = with_good_clipping()
   tab.click(unhurried)
-  tab.click(button_for("Senator Paperclip"))
+  line_up(tab, "Senator Paperclip")
   for _ in 0..6 { file_job(tab, []) }
-  expect not tab.is_visible(button_for("Senator Paperclip"))
+  expect not tab.is_visible(line_up_button("Senator Paperclip"))
   expect shows(tab, ".sketch", good_drawing()) and members_standing(tab) == paperclips_lineup
 }
 
@@ -247,13 +241,13 @@ test "chapter 8 doesn't promise six from the crowd when the sitter is from anoth
   tab = open_tab("/")
   file_job(tab, [])
   tab.type("Compare with", "the campaign team")
-  tab.click(button_for("Senator Paperclip"))
+  line_up(tab, "Senator Paperclip")
   wait(2s)
   expect not tab.has_text(css("#lineup"), "six people from the campaign team")
   expect not tab.has_text(css("#lineup"), "Senator")
     and not tab.has_text(css("#lineup"), "Assembly")
-  pick(tab, first_crowd()[0])
-  expect message(tab) == "Yes, it's Senator Paperclip. That was your clipping."
+  choose_face(tab, first_crowd()[0])
+  expect lineup_message(tab) == "Yes, it's Senator Paperclip. That was your clipping."
   expect tab.texts(css(".wall .placard")).sorted() == [
     "Delegate Blotter", "Delegate Clipboard", "Delegate Pastel", "Delegate Scribble",
     "Delegate Thumbtack", "Senator Paperclip",
@@ -276,7 +270,7 @@ test "chapter 8's words are true of every kind of round, and the same for each u
   file_job(tab, [])
   tab.type("Compare with", scene.label)
   var wordings = Set<List<Text>>()
-  for button in [button_for("Senator Paperclip"), "Test my sketch", "Try a stranger"] {
+  for button in [line_up_button("Senator Paperclip"), "Test my sketch", "Try a stranger"] {
     tab.click(button)
     wait(2s)
     wordings.add(tab.texts(css("#lineup")))

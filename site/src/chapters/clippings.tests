@@ -2,6 +2,7 @@ import test_tabs { css, open_tab }
 import ../drawing/picture_file
 import ../reading { first_crowd, shows }
 import ./job_steps { file_job, good_drawing, good_likeness, sitter }
+import ./lineup_steps { no_scores, scoreboard }
 
 with test_tabs
 
@@ -43,7 +44,7 @@ test "six clippings hang, the seats wrap round, and no other chapter changes" {
   expect sitters[22..] == ["Judge Sharpener", "Senator Paperclip"]
   expect tab.texts(the_rest) == before and tab.texts(css("aside a")) == ["Minister Easel"]
   expect tab.texts(css("#guess h3")) == ["0 of 3 picked"]
-  expect tab.texts(css("#lineup dd")) == ["–", "–", "–", "–"]
+  expect scoreboard(tab) == no_scores
 }
 
 test "a reload clears the clippings, and starts again from the first seat" {

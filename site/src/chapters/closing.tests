@@ -3,12 +3,13 @@ import ../caricature { exaggerate }
 import ../crowd { average_of }
 import ../drawing/sketch
 import ../reading { easel, first_crowd, shows }
+import ./guess_steps { guess_features }
 
 with test_tabs
 
 test "the note and its download have the reader's own sketch" {
   tab = open_tab("/")
-  tab.click(css("#guess button", text: "Chin length"))
+  guess_features(tab, ["Chin length"])
   tab.click("My guess from earlier")
   drawn = exaggerate(easel(), average_of(first_crowd()), 120, chosen: [:chin_length])
   expect shows(tab, "#closing", drawn)

@@ -1,5 +1,5 @@
 import test_tabs { BrowserTab, css, open_tab, role, wait }
-import ./job_steps { draw, first_job, good_likeness, marks, pick, score, sitter, slider }
+import ./job_steps { draw, first_job, good_likeness, marks, pick_feature, score, sitter, slider }
 
 with test_tabs
 
@@ -13,7 +13,7 @@ test "each job has its own sixty seconds, and is then filed once, as it stands" 
   tab.click("Take a job")
   expect tab.texts(role(:timer)) == ["60 seconds left"]
   draw(tab, [(:jaw_width, 3), (:ear_size, -2)])
-  pick(tab, :smile)
+  pick_feature(tab, :smile)
   wait(59s)
   expect tab.texts(role(:timer)) == ["1 second left"] and sitter(tab) == "Senator Clipboard"
   wait(1s)

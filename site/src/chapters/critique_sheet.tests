@@ -4,7 +4,7 @@ import ../model
 import ../reading { doodle_seat, faces_in, first_crowd, shows }
 import ./job_steps {
   backward_drawing, backward_likeness, delegate_likeness, file_job, good_drawing, good_likeness,
-  marks, message, score,
+  job_message, marks, score,
 }
 
 with test_tabs
@@ -14,7 +14,7 @@ test "the top three, all Caught, score 100 and run, and the critique stays until
   file_job(tab, good_likeness)
   expect marks(tab) == ["Caught: long hair", "Caught: wide face", "Caught: low forehead"]
   expect score(tab) == 100
-    and message(tab) == "It runs. The witness knew Senator Paperclip at once."
+    and job_message(tab) == "It runs. The witness knew Senator Paperclip at once."
   expect tab.is_focused(css("#job-message")) and tab.is_visible("1 of 1 ran.")
 
   faces = first_crowd()
@@ -50,7 +50,7 @@ test "a low score is spiked, though the witness names the sitter, and each mark 
     "Missed: wide face",
     "Missed: low forehead",
   ]
-  expect score(tab) == 14 and message(tab) == "Spiked. The score is under 50."
+  expect score(tab) == 14 and job_message(tab) == "Spiked. The score is under 50."
   expect tab.is_visible("The witness named Senator Paperclip")
   for row, words in ["kept going", "against the face", "that joke", "left it alone"] {
     expect tab.texts(css(".critique li small"))[row].contains(words)
@@ -62,7 +62,7 @@ test "three Backward pushes are spiked for both reasons" {
   file_job(tab, backward_likeness)
   expect marks(tab) == ["Backward: long hair", "Backward: wide face", "Backward: low forehead"]
   expect score(tab) == 0 and shows(tab, ".critique .named", first_crowd()[doodle_seat])
-  expect message(tab)
+  expect job_message(tab)
     == "Spiked. The score is under 50. The witness took Senator Paperclip for Mayor Doodle."
 }
 
@@ -71,7 +71,7 @@ test "an untouched job misses three, and a good score is spiked if the witness i
   for _ in 0..2 {
     file_job(tab, [])
     expect tab.texts(css("#job .stamp")) == ["Missed", "Missed", "Missed"]
-    expect score(tab) == 0 and message(tab) == "Spiked. The score is under 50."
+    expect score(tab) == 0 and job_message(tab) == "Spiked. The score is under 50."
   }
 
   file_job(tab, [(:jaw_width, -2), (:eye_size, 2), (:nose_width, 4)])
@@ -83,7 +83,7 @@ test "an untouched job misses three, and a good score is spiked if the witness i
     "Missed: short chin",
   ]
   expect score(tab) == 62
-    and message(tab) == "Spiked. The witness took Mayor Scribble for Minister Nib."
+    and job_message(tab) == "Spiked. The witness took Mayor Scribble for Minister Nib."
   expect tab.is_visible("0 of 3 ran.")
 }
 

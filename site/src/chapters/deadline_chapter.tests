@@ -3,7 +3,7 @@ import ../drawing/picture_file
 import ../model
 import ../reading { faces_in, shows }
 import ./job_steps {
-  draw, file_job, first_job, good_drawing, good_likeness, marks, message, score, sitter,
+  draw, file_job, first_job, good_drawing, good_likeness, job_message, marks, score, sitter,
 }
 
 with test_tabs
@@ -12,14 +12,14 @@ with test_tabs
 test "a job is drawn, filed and marked, and a new subject closes its critique" {
   tab = open_tab("/")
   file_job(tab, [(:hair_length, 2), (:face_width, 2), (:forehead, -1)])
-  expect message(tab) == "It runs. The witness knew Senator Paperclip at once."
+  expect job_message(tab) == "It runs. The witness knew Senator Paperclip at once."
   expect score(tab) == 84
   expect marks(tab) == ["Caught: long hair", "Caught: wide face", "Timid: low forehead"]
   expect tab.texts(css(".critique li:last-child small"))
     == ["Right way, but one notch is a whisper. Give it two or more."]
 
   tab.click("Show me another face")
-  expect message(tab)
+  expect job_message(tab)
     == "You changed the essay's subject, so I've closed that critique. Its clipping is below."
 }
 

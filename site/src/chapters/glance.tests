@@ -2,6 +2,7 @@
 // slow/glance.py watches the frames in between.
 import test_tabs { BrowserTab, css, wait }
 import ./job_steps { file_job }
+import ./lineup_steps { line_up_button }
 import ./screen_steps {
   Layout, bottom_of, draw_layout, is_in_sight, is_still_at, layout_count, open_window,
   scroll_bottom_to, scroll_top_to, top_of,
@@ -45,7 +46,7 @@ test "a sketch comes out from under the bar when its button is near the top of t
 const starters: List<Text> = [
   "Test my sketch",
   "Try a stranger",
-  "Line it up: your drawing of Senator Paperclip",
+  line_up_button("Senator Paperclip"),
 ]
 
 // Starts every kind of round, with its button `percent` of the way from the bar to the foot of the

@@ -4,12 +4,9 @@ import ../crowd { average_of }
 import ../drawing/calipers
 import ../drawing/sketch
 import ../reading { easel, first_crowd, shows }
+import ./guess_steps { guess_features }
 
 with test_tabs
-
-fn pick(tab: BrowserTab, labels: [Str]) {
-  for label in labels { tab.click(css("#guess button", text: label)) }
-}
 
 test "the subject is shown under the average's tracing, and beside the average" {
   tab = open_tab("/")
@@ -23,9 +20,9 @@ test "the subject is shown under the average's tracing, and beside the average" 
 
 test "a guess needs three features, and is marked against the ranking" {
   tab = open_tab("/")
-  pick(tab, ["Face width", "Smile"])
+  guess_features(tab, ["Face width", "Smile"])
   expect tab.is_disabled("Check my eye") and tab.count(css(".ranking")) == 0
-  pick(tab, ["Ear size", "Hair length"])
+  guess_features(tab, ["Ear size", "Hair length"])
   expect tab.texts(css("#guess [aria-pressed=true]")) == ["Hair length", "Ear size", "Smile"]
   tab.click("Check my eye")
   expect tab.texts(css("#verdict"))
@@ -52,7 +49,7 @@ test "the ranking goes by how rare a difference is, and not by its size" {
 
 test "a new subject gets a new guess, but choosing the same one again keeps it" {
   tab = open_tab("/")
-  pick(tab, ["Smile"])
+  guess_features(tab, ["Smile"])
   tab.click("Just tell me")
   tab.click(css("#crowd .tile", text: "Minister Easel"))
   expect tab.count(css(".ranking")) == 1
@@ -81,7 +78,7 @@ const in_assembly = "What stands out: long hair, narrow face and wide mouth."
 
 test "a mark from the Assembly is kept among the lookalikes, until there's a new subject" {
   tab = open_tab("/")
-  pick(tab, ["Hair length", "Face width", "Mouth width"])
+  guess_features(tab, ["Hair length", "Face width", "Mouth width"])
   tab.click("Check my eye")
   expect verdict_in(tab, "the lookalike contest")
     == "What stands out: narrow nose, short nose and wide-set eyes. In the Assembly, you found 3 of the three."
@@ -91,14 +88,14 @@ test "a mark from the Assembly is kept among the lookalikes, until there's a new
   tab.click(css("#scene-lookalikes"))
   tab.click("Mayor Doodle")
   expect tab.is_visible("0 of 3 picked") and tab.count(css(".ranking, #verdict")) == 0
-  pick(tab, ["Hair length", "Face width", "Mouth width"])
+  guess_features(tab, ["Hair length", "Face width", "Mouth width"])
   tab.click("Check my eye")
   expect tab.texts(css("#verdict"))[0].ends_with(". You found 0 of the three.")
 }
 
 test "a guess is marked in the crowd where it's checked, and not where it's picked" {
   tab = open_tab("/")
-  pick(tab, ["Hair length", "Face width", "Mouth width"])
+  guess_features(tab, ["Hair length", "Face width", "Mouth width"])
   tab.type("Compare with", "the campaign team")
   tab.click("Check my eye")
   expect tab.texts(css("#verdict"))
@@ -113,7 +110,7 @@ test "part of a guess keeps its mark too, and no guess gets none" {
 
   tab = open_tab("/")
   tab.type("Compare with", "the budget committee")
-  pick(tab, labels)
+  guess_features(tab, labels)
   tab.click("Just tell me")
   expect verdict_in(tab, "the Assembly") == "{in_assembly}{mark}"
 }

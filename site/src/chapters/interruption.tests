@@ -1,6 +1,6 @@
 // What she sees when a change of crowd or subject ends a job or a critique.
 import test_tabs { BrowserTab, css }
-import ./job_steps { file_job, message }
+import ./job_steps { file_job, job_message }
 import ./screen_steps {
   bottom_of, draw_layout, is_in_sight, is_still_at, layout_count, open_window, scroll_bottom_to,
   scroll_top_to, top_of,
@@ -22,7 +22,7 @@ test "near the foot of a job, she sees that the bar has dropped it" {
   tab = second_job(width, height)
   scroll_bottom_to(tab, css("#job"), foot)
   tab.type("Compare with", "the campaign team")
-  expect message(tab) == "You changed the crowd, so that job was dropped, unmarked."
+  expect job_message(tab) == "You changed the crowd, so that job was dropped, unmarked."
   expect is_in_sight(tab, css("#job-message"), height)
   expect tab.is_focused("Compare with") and tab.is_visible("0 of 1 ran.")
 }
@@ -33,7 +33,7 @@ test "once the job's sheet is out of sight, her clipping stays where it was" {
   scroll_bottom_to(tab, css("#job"), each(-20, 50))
   before = top_of(tab, css("#clippings li"))
   tab.type("Compare with", "the campaign team")
-  expect message(tab) == "You changed the crowd, so that job was dropped, unmarked."
+  expect job_message(tab) == "You changed the crowd, so that job was dropped, unmarked."
   expect is_still_at(tab, css("#clippings li"), before)
 }
 
@@ -45,7 +45,7 @@ fn expect_message_or_place(tab: BrowserTab, height: Int, change: fn()) {
   watched = css(if is_past_sheet { "#clippings" } else { "#job-message" })
   before = top_of(tab, watched)
   change()
-  expect message(tab).starts_with("You ") and tab.count(css(":focus")) == 1
+  expect job_message(tab).starts_with("You ") and tab.count(css(":focus")) == 1
   if is_past_message and not is_past_sheet {
     expect is_in_sight(tab, css("#job-message"), height)
   } else {

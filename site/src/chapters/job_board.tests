@@ -2,7 +2,8 @@ import test_tabs { css, open_tab }
 import ../model
 import ../reading { first_crowd, shows }
 import ./job_steps {
-  draw, first_job, good_drawing, good_likeness, message, paperclip_with, pick, sitter, slider,
+  draw, first_job, good_drawing, good_likeness, job_message, paperclip_with, pick_feature, sitter,
+  slider,
 }
 import ./screen_steps { is_in_sight }
 
@@ -27,15 +28,15 @@ test "a job shows the sitter, the average, her drawing and the crowd, and gives 
 test "a job with no clock names its sitter, and has a prompt for each slider that's missing" {
   tab = open_tab("/")
   tab.type("Compare with", "the budget committee")
-  expect message(tab) == "The chair is empty. Your sitter will come from the budget committee."
+  expect job_message(tab) == "The chair is empty. Your sitter will come from the budget committee."
   tab.click("No clock")
   tab.click("Take a job")
-  expect message(tab) == "Auditor Paperclip is sitting for you."
+  expect job_message(tab) == "Auditor Paperclip is sitting for you."
   expect tab.texts(css("#job .clock")) == ["Take your time"]
 
   prompt = "Pick a feature to get its slider."
   expect tab.texts(css("#job .vacant")) == [prompt, prompt, prompt]
-  pick(tab, :smile)
+  pick_feature(tab, :smile)
   expect tab.texts(css(".push b")) == ["Smile 0"]
   expect tab.texts(css("#job .vacant")) == [prompt, prompt]
 }
@@ -52,7 +53,7 @@ test "the sliders move their own features, and nothing else" {
 test "a fourth pick takes away the oldest push, and a limit says that it has stopped one" {
   tab = first_job()
   draw(tab, [(:forehead, -2), (:hair_length, 2), (:face_width, 2)])
-  pick(tab, :mouth_width)
+  pick_feature(tab, :mouth_width)
   expect shows(tab, "#job .hers", paperclip_with([(:hair_length, 1446), (:face_width, 1654)]))
   expect not tab.has_text(css("#job"), "any further")
   tab.type(slider(:mouth_width), "-4")
@@ -61,8 +62,8 @@ test "a fourth pick takes away the oldest push, and a limit says that it has sto
   ]))
   expect tab.texts(css("#push-mouth_width .limit")) == ["Can't be drawn any further."]
 
-  pick(tab, :mouth_width)
-  pick(tab, :mouth_width)
+  pick_feature(tab, :mouth_width)
+  pick_feature(tab, :mouth_width)
   expect tab.value(slider(:mouth_width)) == "0" and not tab.has_text(css("#job"), "any further")
 }
 
@@ -105,7 +106,7 @@ test "the drawing follows a slider before it's let go" {
   tab.set_reduced_motion(true)
   tab.resize(390, 780)
   tab.click("Take a job")
-  pick(tab, :hair_length)
+  pick_feature(tab, :hair_length)
   track = tab.bounding_box(slider(:hair_length))
   tab.point_at(slider(:hair_length), track.width / 2.0, track.height / 2.0)
   tab.pointer_down()

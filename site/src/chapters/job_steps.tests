@@ -35,13 +35,13 @@ pub fn first_job() -> BrowserTab {
 
 pub fn slider(feature: Feature) -> Text { css("#push-{feature.name} input") }
 
-pub fn pick(tab: BrowserTab, feature: Feature) {
+pub fn pick_feature(tab: BrowserTab, feature: Feature) {
   tab.click(css("#job button", text: feature.label))
 }
 
 pub fn draw(tab: BrowserTab, pushes: Pushes) {
   for (feature, notches) in pushes {
-    pick(tab, feature)
+    pick_feature(tab, feature)
     tab.type(slider(feature), "{notches}")
   }
 }
@@ -54,7 +54,7 @@ pub fn file_job(tab: BrowserTab, pushes: Pushes) {
   tab.click("File it")
 }
 
-pub fn message(tab: BrowserTab) -> Text { tab.texts(css("#job-message")).join("") }
+pub fn job_message(tab: BrowserTab) -> Text { tab.texts(css("#job-message")).join("") }
 
 pub fn score(tab: BrowserTab) -> Int? { tab.texts(css(".job-score")).join("").to_int() }
 

@@ -5,7 +5,10 @@ import ../crowd { average_of, rank }
 import ../face { Face }
 import ../model
 import ../reading { doodle_seat, easel, first_crowd, people_in, shows }
-import ./lineup_steps { count_named, message, numbers_of, unhurried }
+import ./lineup_steps {
+  choose_face, choose_next_to, count_named, lineup_message, no_scores, number_of, numbers_of,
+  scoreboard, unhurried,
+}
 
 with test_tabs
 
@@ -21,16 +24,15 @@ test "the sketch shows for a moment, and then the subject is in the lineup once"
   expect tab.count(css(".wall button")) == 6 and tab.count(css(".sketch svg")) == 0
   expect not tab.has_text(css(".wall"), "Easel") and tab.count(css(".culprit")) == 0
 
-  [number] = numbers_of(tab, easel()) else panic("the subject isn't there exactly once")
-  tab.click("No. {number}")
-  expect message(tab) == "Yes, it's Minister Easel. That was your own sketch."
-  expect tab.count(css(".sketch svg")) == 1 and tab.texts(css(".scores dd")) == ["–", "–", "–", "–"]
+  choose_face(tab, easel())
+  expect lineup_message(tab) == "Yes, it's Minister Easel. That was your own sketch."
+  expect tab.count(css(".sketch svg")) == 1 and scoreboard(tab) == no_scores
 }
 
 test "the message follows each round from the glance to the answer, and then names the style" {
   set_time_limit(120s)
   tab = open_tab("/")
-  expect message(tab) == "The sketch is face down. Turn it over when you're ready."
+  expect lineup_message(tab) == "The sketch is face down. Turn it over when you're ready."
   for turn, ending in [
     "That was a full caricature.",
     "That was a stock nose.",
@@ -39,11 +41,11 @@ test "the message follows each round from the glance to the answer, and then nam
     "That was a full caricature.",
   ] {
     tab.click("Try a stranger")
-    expect message(tab) == "Look quickly…"
+    expect lineup_message(tab) == "Look quickly…"
     wait(2s)
-    expect message(tab) == "Who was that?"
+    expect lineup_message(tab) == "Who was that?"
     tab.click("No. {turn + 1}")
-    expect message(tab).ends_with(ending)
+    expect lineup_message(tab).ends_with(ending)
   }
 }
 
@@ -51,10 +53,10 @@ test "a wrong answer shows who it was, and can't be changed" {
   tab = open_tab("/")
   tab.click(unhurried)
   tab.click("Test my sketch")
-  right = numbers_of(tab, easel())[0]
-  tab.click("No. {right % 6 + 1}")
+  choose_next_to(tab, easel())
   picked = tab.texts(css(".mistaken"))[0]
-  expect message(tab) == "No, you picked {picked}. It was Minister Easel. That was your own sketch."
+  expect lineup_message(tab)
+    == "No, you picked {picked}. It was Minister Easel. That was your own sketch."
   expect tab.texts(css(".culprit")) == ["Minister Easel"] and tab.is_disabled(css(".culprit"))
 }
 
@@ -82,18 +84,17 @@ test "strangers from the current crowd are drawn in each style by turns, and sco
       panic("the sketch isn't of one member")
     }
 
-    [number] = numbers_of(tab, stranger.face) else panic("the stranger isn't there exactly once")
     expect stranger.face != easel() and stranger.face != previous
     previous = stranger.face
-    places.add(number)
-    tab.click("No. {if should_win { number } else { number % 6 + 1 }}")
-    expect message(tab).starts_with(if should_win { "Yes" } else { "No" })
+    places.add(number_of(tab, stranger.face))
+    if should_win { choose_face(tab, stranger.face) } else { choose_next_to(tab, stranger.face) }
+    expect lineup_message(tab).starts_with(if should_win { "Yes" } else { "No" })
     expect tab.texts(css(".culprit")) == [stranger.name]
     expect tab.count(css(".mistaken")) == if should_win { 0 } else { 1 }
     expect count_named(tab, people) == 6
   }
 
-  expect tab.texts(css(".scores dd")) == ["2 of 2", "1 of 2", "1 of 1", "0 of 1"]
+  expect scoreboard(tab) == ["2 of 2", "1 of 2", "1 of 1", "0 of 1"]
   expect places.size > 1
 }
 
@@ -106,10 +107,8 @@ test "the reader's own sketch and its lineup are of their subject, in the curren
   tab.click(unhurried)
   tab.click("Test my sketch")
   expect shows(tab, ".sketch", sketch_for(2, people[doodle_seat].face, faces_of(people)))
-  [number] =
-    numbers_of(tab, people[doodle_seat].face) else panic("the subject isn't there exactly once")
-  tab.click("No. {number}")
-  expect message(tab) == "Yes, it's Mayor Doodle. That was your own sketch."
+  choose_face(tab, people[doodle_seat].face)
+  expect lineup_message(tab) == "Yes, it's Mayor Doodle. That was your own sketch."
   expect count_named(tab, people) == 6
 }
 
@@ -119,9 +118,8 @@ test "the reader's subject doesn't always stand in the same place" {
   var places = Set<Int>()
   for _ in 0..6 {
     tab.click("Test my sketch")
-    [number] = numbers_of(tab, easel()) else panic("the subject isn't there exactly once")
-    places.add(number)
-    tab.click("No. {number}")
+    places.add(number_of(tab, easel()))
+    choose_face(tab, easel())
   }
 
   expect places.size > 1
@@ -142,7 +140,7 @@ test "changing the crowd in mid-round drops the round, and the next is from the 
   wait(each(1s, 2s))
   tab.type("Compare with", "the lookalike contest")
   wait(2s)
-  expect tab.count(css(".wall button")) == 0 and tab.texts(css(".scores dd"))[0] == "–"
+  expect tab.count(css(".wall button")) == 0 and scoreboard(tab)[0] == "–"
 
   tab.click("Test my sketch")
   wait(2s)

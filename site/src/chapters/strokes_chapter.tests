@@ -1,6 +1,7 @@
 // The figures here were worked out from the first crowd's measurements with a separate calculator.
 import test_tabs { BrowserTab, css, open_tab }
 import ../reading { easel, shows }
+import ./guess_steps { guess_features }
 
 with test_tabs
 
@@ -44,7 +45,7 @@ test "there are never more than three, and with none it's the portrait" {
 
 test "the reader's guess can be tried, and is dropped with its subject" {
   tab = open_tab("/")
-  tab.click(css("#guess button", text: "Chin length"))
+  guess_features(tab, ["Chin length"])
   tab.click("My guess from earlier")
   expect pressed(tab) == ["Chin length"] and tab.texts(css("#strokes .verdict b")) == ["8%"]
   tab.click("Mayor Doodle")

@@ -1,6 +1,7 @@
 // What she sees, and where the focus is, when the clock ends a job.
 import test_tabs { BrowserTab, css, wait }
-import ./job_steps { file_job, marks, message, pick, slider }
+import ./job_steps { file_job, job_message, marks, pick_feature, sitter, slider }
+import ./lineup_steps { line_up_button }
 import ./screen_steps {
   draw_layout, is_in_sight, is_still_at, layout_count, open_window, scroll, scroll_top_to, top_of,
 }
@@ -106,7 +107,7 @@ test "wherever she scrolls from a slider, there's a focus, and she has the verdi
   set_time_limit(240s)
   layout = draw_layout(each(0..layout_count))
   tab = job_after(2, layout.width, layout.height)
-  pick(tab, :hair_length)
+  pick_feature(tab, :hair_length)
   tab.focus(slider(:hair_length))
   scroll_through_chapter(tab, layout.height, layout.percent)
   expect_verdict_or_place(tab, layout.height)
@@ -115,9 +116,9 @@ test "wherever she scrolls from a slider, there's a focus, and she has the verdi
 // She has picked two features of her third job, and then answered a clipping's round.
 fn job_left_for_lineup(width: Int, height: Int) -> BrowserTab {
   tab = job_after(2, width, height)
-  pick(tab, :hair_length)
-  pick(tab, :face_width)
-  tab.tap("Line it up: your drawing of Senator Paperclip")
+  pick_feature(tab, :hair_length)
+  pick_feature(tab, :face_width)
+  tab.tap(line_up_button("Senator Paperclip"))
   wait(2s)
   tab.tap("No. 1")
   tab
@@ -138,9 +139,9 @@ test "after a trip to the lineup, a drag by finger brings her back to the job" {
   tab.finger_up()
   expect tab.value(slider(:hair_length)) == "2"
   wait_for_zero(tab)
-  expect message(tab) == "Spiked. The score is under 50."
+  expect job_message(tab) == "Spiked. The score is under 50."
   expect is_in_sight(tab, css("#job-message"), 780) and tab.is_focused(css("#job-message"))
-  expect tab.texts(css("#job .sitter figcaption")) == ["The sitter, Mayor Scribble"]
+  expect sitter(tab) == "The sitter, Mayor Scribble"
   expect marks(tab)[0] == "Stock: ordinary hair length"
 }
 
