@@ -1,5 +1,6 @@
 import test_tabs { css, open_tab, wait }
 import ./caricature { exaggerate }
+import ./chapters/screen_steps { open_still_tab, open_still_window }
 import ./crowd { average_of }
 import ./drawing/sketch
 import ./reading { easel, first_crowd, shows }
@@ -84,8 +85,7 @@ test "the Tab key marks every feature that the pointer can, in every list" {
 
 test "a button that's under the bar comes out when the keyboard gets to it" {
   set_time_limit(120s)
-  tab = open_tab("/")
-  tab.set_reduced_motion(true)
+  tab = open_still_tab()
   chin = css("#strokes button", text: "Chin length")
   tab.focus("The top three")
   tab.scroll_by("The top three", 0.0, tab.bounding_box(chin).y - 4.0)
@@ -98,8 +98,7 @@ test "a button that's under the bar comes out when the keyboard gets to it" {
 
 test "the page stays where it is when the bar gets the focus" {
   set_time_limit(120s)
-  tab = open_tab("/")
-  tab.set_reduced_motion(true)
+  tab = open_still_tab()
   tab.focus("The top three")
   before = tab.bounding_box("The top three")
   tab.focus("Compare with")
@@ -108,9 +107,7 @@ test "the page stays where it is when the bar gets the focus" {
 
 test "the bar never covers the focus on the way back up the page" {
   set_time_limit(240s)
-  tab = open_tab("/")
-  tab.set_reduced_motion(true)
-  tab.resize(each(340, 1280), 700)
+  tab = open_still_window(each(340, 1280), 700)
   tab.focus("Draw someone else")
   var stops = 0
   while tab.count(css("main :focus")) == 1 {
@@ -124,9 +121,7 @@ test "the bar never covers the focus on the way back up the page" {
 
 test "the essay fits a small phone" {
   set_time_limit(120s)
-  tab = open_tab("/")
-  tab.resize(340, 700)
-  tab.set_reduced_motion(true)
+  tab = open_still_window(340, 700)
   expect not tab.overflows_horizontally(css("html"))
   tab.click(css("#scene-lookalikes"))
   tab.click("Just tell me")

@@ -7,11 +7,13 @@ import ../model
 import ../reading { doodle_seat, easel, first_crowd, people_in, shows }
 import ./job_steps {
   backward_drawing, backward_likeness, delegate_likeness, file_job, good_drawing, good_likeness,
+  take_job,
 }
 import ./lineup_steps {
   choose_face, count_named, line_up, line_up_button, lineup_message, no_scores, numbers_of,
   scoreboard, unhurried,
 }
+import ./screen_steps { open_mouse_window }
 
 with test_tabs
 
@@ -193,8 +195,7 @@ test "a contestant doesn't meet their namesake from the next subject's contest" 
 test "the whole sketch is in sight below the bar for the whole glance" {
   set_time_limit(240s)
   (width, height) = each((390, 780), (340, 560), (667, 340), (1280, 800))
-  tab = open_tab("/")
-  tab.resize(width, height)
+  tab = open_mouse_window(width, height)
   file_job(tab, [])
   expect not tab.overflows_horizontally(css("html"))
   line_up(tab, "Senator Paperclip")
@@ -209,9 +210,9 @@ test "the whole sketch is in sight below the bar for the whole glance" {
 test "an open job runs on, and is filed at zero without disturbing the round" {
   set_time_limit(240s)
   (width, height) = each((390, 780), (1280, 1600))
-  tab = with_good_clipping()
-  tab.resize(width, height)
-  tab.click("Take a job")
+  tab = open_mouse_window(width, height)
+  file_job(tab, good_likeness)
+  take_job(tab)
   wait(10s)
   line_up(tab, "Senator Paperclip")
   before = tab.bounding_box(css("#lineup-message")).y

@@ -1,7 +1,7 @@
 import test_tabs { css, open_tab }
 import ../drawing/picture_file
 import ../reading { first_crowd, shows }
-import ./job_steps { file_job, good_drawing, good_likeness, sitter }
+import ./job_steps { file_job, good_drawing, good_likeness, sitter, take_job }
 import ./lineup_steps { no_scores, scoreboard }
 
 with test_tabs
@@ -30,7 +30,7 @@ test "six clippings hang, the seats wrap round, and no other chapter changes" {
   before = tab.texts(the_rest)
   var sitters = List<Text>()
   for number in 1..=24 {
-    tab.click("Take a job")
+    take_job(tab)
     sitters.push(sitter(tab))
     tab.click("File it")
     expect tab.texts(css("#clippings .name")) == sitters.last_items(6).reversed()
@@ -52,6 +52,6 @@ test "a reload clears the clippings, and starts again from the first seat" {
   file_job(tab, [])
   tab.reload()
   expect tab.is_visible("Whatever you file will hang here.")
-  tab.click("Take a job")
+  take_job(tab)
   expect sitter(tab) == "Senator Paperclip"
 }

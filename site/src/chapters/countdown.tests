@@ -1,5 +1,8 @@
-import test_tabs { BrowserTab, css, open_tab, role, wait }
-import ./job_steps { draw, first_job, good_likeness, marks, pick_feature, score, sitter, slider }
+import test_tabs { css, role, wait }
+import ./job_steps {
+  draw, first_job, good_likeness, marks, pick_feature, score, sitter, slider, take_job,
+}
+import ./screen_steps { open_still_window }
 
 with test_tabs
 
@@ -10,7 +13,7 @@ test "each job has its own sixty seconds, and is then filed once, as it stands" 
   wait(40s)
   expect tab.texts(role(:timer)) == ["20 seconds left"]
   tab.click("File it")
-  tab.click("Take a job")
+  take_job(tab)
   expect tab.texts(role(:timer)) == ["60 seconds left"]
   draw(tab, [(:jaw_width, 3), (:ear_size, -2)])
   pick_feature(tab, :smile)
@@ -36,8 +39,7 @@ test "a job with no clock stays open, even after one whose clock was still runni
   set_time_limit(120s)
   tab = first_job()
   tab.click(each("File it", "Invent a new crowd"))
-  tab.click("No clock")
-  tab.click("Take a job")
+  take_job(tab, has_clock: false)
   wait(5m)
   expect tab.is_visible("File it") and tab.count(role(:timer)) == 0
 }
@@ -51,19 +53,12 @@ test "the clock runs on in a hidden tab" {
   expect tab.is_visible("0 of 1 ran.")
 }
 
-fn job_in_window(width: Int, height: Int) -> BrowserTab {
-  tab = open_tab("/")
-  tab.set_reduced_motion(true)
-  tab.resize(width, height)
-  tab.click("Take a job")
-  draw(tab, good_likeness)
-  tab
-}
-
 test "at zero she's shown the verdict, if she's at the job" {
   set_time_limit(120s)
   (width, height) = each((340, 560), (1280, 800))
-  tab = job_in_window(width, height)
+  tab = open_still_window(width, height)
+  take_job(tab)
+  draw(tab, good_likeness)
   wait(60s)
   expect tab.is_focused(css("#job-message"))
   expect tab.bounding_box(css("aside")).height < tab.bounding_box(css("#job-message")).y < 200.0
@@ -73,7 +68,9 @@ test "at zero the focus and the page stay where they are, if she's elsewhere" {
   set_time_limit(240s)
   (width, height) = each((390, 780), (1280, 1300))
   place = each("The top three", "Draw someone else")
-  tab = job_in_window(width, height)
+  tab = open_still_window(width, height)
+  take_job(tab)
+  draw(tab, good_likeness)
   tab.focus(place)
   before = tab.bounding_box(place).y
   wait(61s)
@@ -86,7 +83,9 @@ test "at zero the focus and the page stay where they are, if she's elsewhere" {
 test "at zero the page stays where it is, if she has scrolled away and left the focus behind" {
   set_time_limit(240s)
   place = each(css("#lineup h2"), css("#closing h2"))
-  tab = job_in_window(390, 780)
+  tab = open_still_window(390, 780)
+  take_job(tab)
+  draw(tab, good_likeness)
   tab.scroll_by(slider(:forehead), 0.0, tab.bounding_box(place).y - 300.0)
   wait(1s)
   before = tab.bounding_box(place).y

@@ -4,8 +4,9 @@ import ../model
 import ../reading { doodle_seat, faces_in, first_crowd, shows }
 import ./job_steps {
   backward_drawing, backward_likeness, delegate_likeness, file_job, good_drawing, good_likeness,
-  job_message, marks, score,
+  job_message, marks, score, take_job,
 }
+import ./screen_steps { open_still_window }
 
 with test_tabs
 
@@ -21,7 +22,7 @@ test "the top three, all Caught, score 100 and run, and the critique stays until
   mine = model.stretched(faces[0], faces, 120, chosen: [:hair_length, :face_width, :forehead])
   expect shows(tab, ".critique .hers", good_drawing()) and shows(tab, ".critique .mine", mine)
   expect shows(tab, ".critique .named", faces[0])
-  tab.click("Take a job")
+  take_job(tab)
   expect tab.count(css(".critique, .push")) == 0 and shows(tab, "#job .hers", faces[1])
 }
 
@@ -89,9 +90,7 @@ test "an untouched job misses three, and a good score is spiked if the witness i
 
 test "the critique shows the sitter and the average, though the witness named someone else" {
   set_time_limit(120s)
-  tab = open_tab("/")
-  tab.set_reduced_motion(true)
-  tab.resize(each(340, 390), 780)
+  tab = open_still_window(each(340, 390), 780)
   file_job(tab, backward_likeness)
   expect tab.texts(css(".critique figcaption")) == [
     "Yours",

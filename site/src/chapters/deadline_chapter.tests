@@ -4,7 +4,9 @@ import ../model
 import ../reading { faces_in, shows }
 import ./job_steps {
   draw, file_job, first_job, good_drawing, good_likeness, job_message, marks, score, sitter,
+  take_job,
 }
+import ./screen_steps { open_still_window }
 
 with test_tabs
 
@@ -27,12 +29,12 @@ test "a new crowd drops the job, and keeps the clippings and the place in the or
   set_time_limit(120s)
   tab = open_tab("/")
   file_job(tab, good_likeness)
-  tab.click("Take a job")
+  take_job(tab)
   tab.type("Compare with", "the campaign team")
   wait(61s)
   expect tab.is_visible("1 of 1 ran.")
 
-  tab.click("Take a job")
+  take_job(tab)
   faces = faces_in(:campaign_team)
   expect sitter(tab) == "Delegate Scribble" and shows(tab, "#job .average", model.average(faces))
   expect shows(tab, "#job .company .subject", faces[2])
@@ -87,7 +89,7 @@ test "a sitter who becomes the subject is dropped, and the next seat sits" {
   tab = first_job()
   tab.click("Senator Paperclip")
   expect tab.count(css("#clippings li")) == 0
-  tab.click("Take a job")
+  take_job(tab)
   expect sitter(tab) == "Senator Clipboard"
 }
 
@@ -101,11 +103,9 @@ test "the subject never sits, and a former subject does" {
 
 test "on a phone, she sees why the bar has ended a job or a critique" {
   set_time_limit(120s)
-  tab = open_tab("/")
-  tab.set_reduced_motion(true)
-  tab.resize(340, 560)
+  tab = open_still_window(340, 560)
   for _ in 0..2 { file_job(tab, []) }
-  if each(false, true) { tab.click("Take a job") }
+  if each(false, true) { take_job(tab) }
   expect not tab.overflows_horizontally(css("html"))
   tab.focus(css("#job button.primary"))
   expect tab.bounding_box(css("#job-message")).y < 0.0

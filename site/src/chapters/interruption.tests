@@ -1,6 +1,6 @@
 // What she sees when a change of crowd or subject ends a job or a critique.
 import test_tabs { BrowserTab, css }
-import ./job_steps { file_job, job_message }
+import ./job_steps { job_message, take_job }
 import ./screen_steps {
   bottom_of, draw_layout, is_in_sight, is_still_at, layout_count, open_window, scroll_bottom_to,
   scroll_top_to, top_of,
@@ -8,18 +8,11 @@ import ./screen_steps {
 
 with test_tabs
 
-fn second_job(width: Int, height: Int) -> BrowserTab {
-  tab = open_window(width, height)
-  tab.click("No clock")
-  file_job(tab, [])
-  tab.click("Take a job")
-  tab
-}
-
 test "near the foot of a job, she sees that the bar has dropped it" {
   set_time_limit(120s)
   (width, height, foot) = each((390, 780, 200), (1280, 720, 345))
-  tab = second_job(width, height)
+  tab = open_window(width, height)
+  take_job(tab, after_filing: 1, has_clock: false)
   scroll_bottom_to(tab, css("#job"), foot)
   tab.type("Compare with", "the campaign team")
   expect job_message(tab) == "You changed the crowd, so that job was dropped, unmarked."
@@ -29,7 +22,8 @@ test "near the foot of a job, she sees that the bar has dropped it" {
 
 test "once the job's sheet is out of sight, her clipping stays where it was" {
   set_time_limit(120s)
-  tab = second_job(390, 780)
+  tab = open_window(390, 780)
+  take_job(tab, after_filing: 1, has_clock: false)
   scroll_bottom_to(tab, css("#job"), each(-20, 50))
   before = top_of(tab, css("#clippings li"))
   tab.type("Compare with", "the campaign team")
@@ -57,7 +51,8 @@ test "in any window and at any scroll, she sees why the bar ended it, or keeps h
   set_time_limit(240s)
   layout = draw_layout(each(0..layout_count))
   (height, percent) = (layout.height, layout.percent)
-  tab = second_job(layout.width, height)
+  tab = open_window(layout.width, height)
+  take_job(tab, after_filing: 1, has_clock: false)
   for is_filed in [false, true] {
     // The message is on the screen, then the sheet's foot is, and then that's about to go or gone.
     for turn, scene in ["the campaign team", "the lookalike contest", "the Assembly"] {
@@ -70,7 +65,7 @@ test "in any window and at any scroll, she sees why the bar ended it, or keeps h
 
       expect_message_or_place(tab, height, () => tab.type("Compare with", scene))
       expect tab.is_focused("Compare with")
-      tab.click("Take a job")
+      take_job(tab)
     }
   }
 }
@@ -78,7 +73,8 @@ test "in any window and at any scroll, she sees why the bar ended it, or keeps h
 test "it's the same when she presses a key on a button that she has scrolled away from" {
   set_time_limit(240s)
   button = each(css("#scene-lookalikes"), Text("Mayor Doodle"), Text("Invent a new crowd"))
-  tab = second_job(390, 780)
+  tab = open_window(390, 780)
+  take_job(tab, after_filing: 1, has_clock: false)
   tab.focus(button)
   scroll_bottom_to(tab, css("#job"), each(200, 50))
   expect_message_or_place(tab, 780, () => tab.press("enter"))
@@ -86,7 +82,8 @@ test "it's the same when she presses a key on a button that she has scrolled awa
 
 test "a lineup that the bar clears along with the job stays where it was" {
   set_time_limit(120s)
-  tab = second_job(390, 780)
+  tab = open_window(390, 780)
+  take_job(tab, after_filing: 1, has_clock: false)
   scroll_top_to(tab, css("#lineup .wall"), -20)
   before = top_of(tab, css("#lineup .wall"))
   tab.type("Compare with", "the lookalike contest")

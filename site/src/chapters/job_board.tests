@@ -3,9 +3,9 @@ import ../model
 import ../reading { first_crowd, shows }
 import ./job_steps {
   draw, first_job, good_drawing, good_likeness, job_message, paperclip_with, pick_feature, sitter,
-  slider,
+  slider, take_job,
 }
-import ./screen_steps { is_in_sight }
+import ./screen_steps { is_in_sight, open_still_window }
 
 with test_tabs
 
@@ -29,8 +29,7 @@ test "a job with no clock names its sitter, and has a prompt for each slider tha
   tab = open_tab("/")
   tab.type("Compare with", "the budget committee")
   expect job_message(tab) == "The chair is empty. Your sitter will come from the budget committee."
-  tab.click("No clock")
-  tab.click("Take a job")
+  take_job(tab, has_clock: false)
   expect job_message(tab) == "Auditor Paperclip is sitting for you."
   expect tab.texts(css("#job .clock")) == ["Take your time"]
 
@@ -83,10 +82,8 @@ test "a job can be drawn by keyboard, up to four notches either way" {
 test "on a phone, the sitter and her drawing stay in sight, and never cover the focus" {
   set_time_limit(240s)
   (width, height) = each((340, 560), (390, 780), (667, 340))
-  tab = open_tab("/")
-  tab.set_reduced_motion(true)
-  tab.resize(width, height)
-  tab.click("Take a job")
+  tab = open_still_window(width, height)
+  take_job(tab)
   draw(tab, [(:hair_length, 2), (:brow_slant, 4), (:mouth_width, -4)])
   expect not tab.overflows_horizontally(css("html"))
   tab.focus(slider(:mouth_width))
@@ -102,10 +99,8 @@ test "on a phone, the sitter and her drawing stay in sight, and never cover the 
 
 test "the drawing follows a slider before it's let go" {
   set_time_limit(120s)
-  tab = open_tab("/")
-  tab.set_reduced_motion(true)
-  tab.resize(390, 780)
-  tab.click("Take a job")
+  tab = open_still_window(390, 780)
+  take_job(tab)
   pick_feature(tab, :hair_length)
   track = tab.bounding_box(slider(:hair_length))
   tab.point_at(slider(:hair_length), track.width / 2.0, track.height / 2.0)

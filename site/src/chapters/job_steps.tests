@@ -27,9 +27,16 @@ pub fn backward_drawing() -> Face {
 // Delegate Paperclip's top three, for the first job in the campaign team.
 pub const delegate_likeness: Pushes = [(:jaw_width, -2), (:nose_length, -2), (:brow_height, 2)]
 
+// `after_filing` is how many jobs she first files untouched.
+pub fn take_job(tab: BrowserTab, after_filing: Int = 0, has_clock: Bool = true) {
+  if not has_clock { tab.click("No clock") }
+  for _ in 0..after_filing { file_job(tab, []) }
+  tab.click("Take a job")
+}
+
 pub fn first_job() -> BrowserTab {
   tab = open_tab("/")
-  tab.click("Take a job")
+  take_job(tab)
   tab
 }
 
@@ -49,7 +56,7 @@ pub fn draw(tab: BrowserTab, pushes: Pushes) {
 pub fn sitter(tab: BrowserTab) -> Text { tab.texts(css("#job .sitter figcaption")).join("") }
 
 pub fn file_job(tab: BrowserTab, pushes: Pushes) {
-  tab.click("Take a job")
+  take_job(tab)
   draw(tab, pushes)
   tab.click("File it")
 }

@@ -1,6 +1,6 @@
-// Helpers for scrolling, and for asking what's on the screen.
+// Helpers for opening a window, scrolling, and asking what's on the screen.
 import random
-import test_tabs { BrowserTab, css, open_blank_tab, wait }
+import test_tabs { BrowserTab, css, open_blank_tab, open_tab, wait }
 
 // A window, and a percentage that a test turns into a scroll position.
 pub data Layout { width: Int, height: Int, percent: Int }
@@ -27,6 +27,26 @@ pub fn open_window(width: Int, height: Int) -> BrowserTab {
   if min(width, height) < 500 { tab.add_touch_screen() }
   tab.resize(width, height)
   tab.visit("/")
+  tab
+}
+
+// This has a mouse, whatever its size.
+pub fn open_mouse_window(width: Int, height: Int) -> BrowserTab {
+  tab = open_tab("/")
+  tab.resize(width, height)
+  tab
+}
+
+// A still tab or window has a mouse and reduced motion, so nothing glides.
+pub fn open_still_tab() -> BrowserTab {
+  tab = open_tab("/")
+  tab.set_reduced_motion(true)
+  tab
+}
+
+pub fn open_still_window(width: Int, height: Int) -> BrowserTab {
+  tab = open_still_tab()
+  tab.resize(width, height)
   tab
 }
 

@@ -2,6 +2,7 @@ import test_tabs { BrowserTab, css, open_tab, wait }
 import ../caricature { exaggerate }
 import ../crowd { average_of }
 import ../reading { easel, first_crowd, shows }
+import ./screen_steps { open_still_tab }
 
 with test_tabs
 
@@ -61,8 +62,7 @@ test "a stop glides to its exact amount, and the last one pressed wins" {
 
 test "with reduced motion, a stop is reached at once" {
   set_time_limit(120s)
-  tab = open_tab("/")
-  tab.set_reduced_motion(true)
+  tab = open_still_tab()
   tab.click("Too far")
   expect tab.value("Exaggeration") == "200" and tab.texts(css("#stretch output")) == ["+200%"]
   expect tab.texts(css(".stops [aria-pressed=true]")) == ["Too far"]

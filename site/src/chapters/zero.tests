@@ -1,19 +1,12 @@
 // What she sees, and where the focus is, when the clock ends a job.
 import test_tabs { BrowserTab, css, wait }
-import ./job_steps { file_job, job_message, marks, pick_feature, sitter, slider }
+import ./job_steps { job_message, marks, pick_feature, sitter, slider, take_job }
 import ./lineup_steps { line_up_button }
 import ./screen_steps {
   draw_layout, is_in_sight, is_still_at, layout_count, open_window, scroll, scroll_top_to, top_of,
 }
 
 with test_tabs
-
-fn job_after(filed_count: Int, width: Int, height: Int) -> BrowserTab {
-  tab = open_window(width, height)
-  for _ in 0..filed_count { file_job(tab, []) }
-  tab.click("Take a job")
-  tab
-}
 
 fn wait_for_zero(tab: BrowserTab) {
   wait(61s)
@@ -23,7 +16,8 @@ fn wait_for_zero(tab: BrowserTab) {
 test "the clipping's button that she tapped keeps the focus and its height" {
   set_time_limit(120s)
   button = "Download Senator Clipboard"
-  tab = job_after(2, 390, 780)
+  tab = open_window(390, 780)
+  take_job(tab, after_filing: 2)
   scroll_top_to(tab, button, 368)
   tab.tap(button)
   wait_for_zero(tab)
@@ -37,7 +31,8 @@ test "the clipping's button that she tapped keeps the focus and its height" {
 test "when the oldest clipping comes down, its focus goes to the oldest that's left" {
   set_time_limit(120s)
   (width, height) = each((390, 780), (1280, 720))
-  tab = job_after(6, width, height)
+  tab = open_window(width, height)
+  take_job(tab, after_filing: 6)
   tab.click("Download Senator Paperclip")
   wait_for_zero(tab)
   expect tab.texts(css("#clippings .name")) == [
@@ -51,7 +46,8 @@ test "when the oldest clipping comes down, its focus goes to the oldest that's l
 test "a clipping's focus doesn't pull her back from the foot of the page" {
   set_time_limit(120s)
   (filed_count, tapped) = each((2, "Senator Clipboard"), (6, "Senator Paperclip"))
-  tab = job_after(filed_count, 390, 780)
+  tab = open_window(390, 780)
+  take_job(tab, after_filing: filed_count)
   tab.tap("Download {tapped}")
   scroll(tab, 5000.0)
   before = top_of(tab, css(".colophon"))
@@ -68,7 +64,8 @@ test "any clipping's focused button that's in sight keeps its height, in any win
   set_time_limit(240s)
   seed = each(0..layout_count)
   (layout, label) = (draw_layout(seed), if seed % 4 < 2 { "Line it up" } else { "Download" })
-  tab = job_after(5, layout.width, layout.height)
+  tab = open_window(layout.width, layout.height)
+  take_job(tab, after_filing: 5)
 
   // The wall is full for the second job, so a sixth clipping comes down.
   for number in [1 + seed % 5, 6 - seed / 2 % 3] {
@@ -79,7 +76,7 @@ test "any clipping's focused button that's in sight keeps its height, in any win
     wait_for_zero(tab)
     expect tab.is_focused(clipping_button(min(number + 1, 6), label))
     expect is_still_at(tab, css(":focus"), before)
-    tab.click("Take a job")
+    take_job(tab)
   }
 }
 
@@ -106,7 +103,8 @@ fn scroll_through_chapter(tab: BrowserTab, height: Int, percent: Int) {
 test "wherever she scrolls from a slider, there's a focus, and she has the verdict or her place" {
   set_time_limit(240s)
   layout = draw_layout(each(0..layout_count))
-  tab = job_after(2, layout.width, layout.height)
+  tab = open_window(layout.width, layout.height)
+  take_job(tab, after_filing: 2)
   pick_feature(tab, :hair_length)
   tab.focus(slider(:hair_length))
   scroll_through_chapter(tab, layout.height, layout.percent)
@@ -115,7 +113,8 @@ test "wherever she scrolls from a slider, there's a focus, and she has the verdi
 
 // She has picked two features of her third job, and then answered a clipping's round.
 fn job_left_for_lineup(width: Int, height: Int) -> BrowserTab {
-  tab = job_after(2, width, height)
+  tab = open_window(width, height)
+  take_job(tab, after_filing: 2)
   pick_feature(tab, :hair_length)
   pick_feature(tab, :face_width)
   tab.tap(line_up_button("Senator Paperclip"))
@@ -186,7 +185,8 @@ test "a focus outside the job stays there, and wherever she is she has the verdi
   seed = each(0..layout_count)
   (layout, focus) =
     (draw_layout(seed), css(if seed % 2 == 0 { "#lineup-message" } else { "aside select" }))
-  tab = job_after(2, layout.width, layout.height)
+  tab = open_window(layout.width, layout.height)
+  take_job(tab, after_filing: 2)
   tab.focus(focus)
   scroll_through_chapter(tab, layout.height, layout.percent)
   expect_verdict_or_place(tab, layout.height)

@@ -1,15 +1,10 @@
 // These run in Chromium, where the pointer can only reach a line that isn't cropped.
-import test_tabs { BrowserTab, css, open_tab }
+import test_tabs { BrowserTab, css }
+import ../chapters/screen_steps { open_still_tab, open_still_window }
 import ../face { Feature }
 import ./ruler { lines_in }
 
 with test_tabs
-
-fn open_still_tab() -> BrowserTab {
-  tab = open_tab("/")
-  tab.set_reduced_motion(true)
-  tab
-}
 
 // Points at the top, the bottom and the sides of the line that's drawn over a figure's portrait.
 fn expect_uncropped(tab: BrowserTab, figure: Str, overlay: Str) {
@@ -33,8 +28,7 @@ test "the average's tall hair is traced in full over a drawing with a low crown"
 
 test "a tall tracing keeps out of the text above it" {
   set_time_limit(120s)
-  tab = open_still_tab()
-  tab.resize(390, 780)
+  tab = open_still_window(390, 780)
   tab.type("Compare with", "the campaign team")
   tab.type("Exaggeration", "200")
   tab.click("Trace the average over it")
