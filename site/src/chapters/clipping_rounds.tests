@@ -1,19 +1,17 @@
 // Rounds that start from a clipping. The page's owner gave these names and figures, for the crowds
 // that the page opens on.
-import test_tabs { BrowserTab, css, open_tab, role, wait }
+import test_tabs { BrowserTab, css, open_tab, wait }
 import ../cast { Scene }
 import ../face { Face }
 import ../model
 import ../reading { doodle_seat, easel, first_crowd, people_in, shows }
 import ./job_steps {
   backward_drawing, backward_likeness, delegate_likeness, file_job, good_drawing, good_likeness,
-  take_job,
 }
 import ./lineup_steps {
   choose_face, count_named, line_up, line_up_button, lineup_message, no_scores, numbers_of,
   scoreboard, unhurried,
 }
-import ./screen_steps { open_mouse_window }
 
 with test_tabs
 
@@ -191,42 +189,6 @@ test "a contestant doesn't meet their namesake from the next subject's contest" 
   expect Set.of(tab.texts(css(".wall .placard"))).size == 6
 }
 
-// A test's steps only see where a scroll ends. slow/glance.py watches the frames in between.
-test "the whole sketch is in sight below the bar for the whole glance" {
-  set_time_limit(240s)
-  (width, height) = each((390, 780), (340, 560), (667, 340), (1280, 800))
-  tab = open_mouse_window(width, height)
-  file_job(tab, [])
-  expect not tab.overflows_horizontally(css("html"))
-  line_up(tab, "Senator Paperclip")
-  expect tab.is_focused(css("#lineup-message"))
-  for pause in [0ms, 50ms, 450ms, 950ms] {
-    wait(pause)
-    (box, bar) = (tab.bounding_box(css(".sketch svg")), tab.bounding_box(css("aside")))
-    expect bar.y + bar.height <= box.y and box.y + box.height <= F64(height)
-  }
-}
-
-test "an open job runs on, and is filed at zero without disturbing the round" {
-  set_time_limit(240s)
-  (width, height) = each((390, 780), (1280, 1600))
-  tab = open_mouse_window(width, height)
-  file_job(tab, good_likeness)
-  take_job(tab)
-  wait(10s)
-  line_up(tab, "Senator Paperclip")
-  before = tab.bounding_box(css("#lineup-message")).y
-  wait(49s)
-  expect tab.texts(role(:timer)) == ["1 second left"] and tab.is_visible("1 of 1 ran.")
-  wait(1s)
-  expect tab.is_visible("1 of 2 ran.")
-  wait(1s)
-  expect tab.is_focused(css("#lineup-message"))
-  expect tab.bounding_box(css("#lineup-message")).y == before
-  choose_face(tab, first_crowd()[0])
-  expect lineup_message(tab) == "Yes, it's Senator Paperclip. That was your clipping."
-}
-
 test "a round keeps its drawing when its clipping comes off the wall" {
   set_time_limit(120s)
   tab = with_good_clipping()
@@ -235,50 +197,4 @@ test "a round keeps its drawing when its clipping comes off the wall" {
   for _ in 0..6 { file_job(tab, []) }
   expect not tab.is_visible(line_up_button("Senator Paperclip"))
   expect shows(tab, ".sketch", good_drawing()) and members_standing(tab) == paperclips_lineup
-}
-
-test "chapter 8 doesn't promise six from the crowd when the sitter is from another" {
-  set_time_limit(120s)
-  tab = open_tab("/")
-  file_job(tab, [])
-  tab.type("Compare with", "the campaign team")
-  line_up(tab, "Senator Paperclip")
-  wait(2s)
-  expect not tab.has_text(css("#lineup"), "six people from the campaign team")
-  expect not tab.has_text(css("#lineup"), "Senator")
-    and not tab.has_text(css("#lineup"), "Assembly")
-  choose_face(tab, first_crowd()[0])
-  expect lineup_message(tab) == "Yes, it's Senator Paperclip. That was your clipping."
-  expect tab.texts(css(".wall .placard")).sorted() == [
-    "Delegate Blotter", "Delegate Clipboard", "Delegate Pastel", "Delegate Scribble",
-    "Delegate Thumbtack", "Senator Paperclip",
-  ]
-}
-
-// How many the chapter says are from this crowd: the last number before the crowd is named.
-fn promised_from(tab: BrowserTab, scene: Scene) -> Int {
-  (before, after) = tab.texts(css("#lineup > p"))[0].cut_text("from {scene.label}")
-  expect after is not none
-  numbers: List<Text> = ["none", "one", "two", "three", "four", "five", "six"]
-  counts = before.words().list().filter_map(word => numbers.find(word))
-  counts.last() else panic("the chapter gives no number")
-}
-
-test "chapter 8's words are true of every kind of round, and the same for each until she picks" {
-  set_time_limit(120s)
-  scene = Scene.all[each(0..4)]
-  tab = open_tab("/")
-  file_job(tab, [])
-  tab.type("Compare with", scene.label)
-  var wordings = Set<List<Text>>()
-  for button in [line_up_button("Senator Paperclip"), "Test my sketch", "Try a stranger"] {
-    tab.click(button)
-    wait(2s)
-    wordings.add(tab.texts(css("#lineup")))
-    promised = promised_from(tab, scene)
-    tab.click("No. 1")
-    expect count_named(tab, people_in(scene)) >= promised
-  }
-
-  expect wordings.size == 1
 }

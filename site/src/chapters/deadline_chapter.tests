@@ -1,3 +1,5 @@
+// Who sits for a job, and what ends one. Where the screen and the focus are afterward is in
+// interruption.tests and zero.tests.
 import test_tabs { css, open_tab, wait }
 import ../drawing/picture_file
 import ../model
@@ -6,7 +8,6 @@ import ./job_steps {
   draw, file_job, first_job, good_drawing, good_likeness, job_message, marks, score, sitter,
   take_job,
 }
-import ./screen_steps { open_still_window }
 
 with test_tabs
 
@@ -99,17 +100,4 @@ test "the subject never sits, and a former subject does" {
   for _ in 0..5 { file_job(tab, []) }
   names = tab.texts(css("#clippings .name"))
   expect names[4] == "Senator Clipboard" and names[0] == "Minister Easel"
-}
-
-test "on a phone, she sees why the bar has ended a job or a critique" {
-  set_time_limit(120s)
-  tab = open_still_window(340, 560)
-  for _ in 0..2 { file_job(tab, []) }
-  if each(false, true) { take_job(tab) }
-  expect not tab.overflows_horizontally(css("html"))
-  tab.focus(css("#job button.primary"))
-  expect tab.bounding_box(css("#job-message")).y < 0.0
-  tab.type("Compare with", "the campaign team")
-  expect tab.bounding_box(css("aside")).height < tab.bounding_box(css("#job-message")).y < 200.0
-  expect tab.is_focused("Compare with")
 }

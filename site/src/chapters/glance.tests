@@ -2,10 +2,10 @@
 // slow/glance.py watches the frames in between.
 import test_tabs { BrowserTab, css, wait }
 import ./job_steps { file_job }
-import ./lineup_steps { line_up_button }
+import ./lineup_steps { line_up, line_up_button }
 import ./screen_steps {
-  Layout, bottom_of, draw_layout, is_in_sight, is_still_at, layout_count, open_window,
-  scroll_bottom_to, scroll_top_to, top_of,
+  Layout, bottom_of, draw_layout, is_in_sight, is_still_at, layout_count, open_mouse_window,
+  open_window, scroll_bottom_to, scroll_top_to, top_of,
 }
 
 with test_tabs
@@ -15,6 +15,9 @@ fn expect_sketch_in_sight(tab: BrowserTab, window_height: Int) {
     wait(pause)
     expect is_in_sight(tab, css(".sketch svg"), window_height)
     expect tab.is_focused(css("#lineup-message"))
+
+    // `is_in_sight` forgives part of a pixel at the foot of the screen, and a sketch gets no slack.
+    expect bottom_of(tab, css(".sketch svg")) <= F64(window_height)
   }
 
   wait(100ms)
@@ -41,6 +44,16 @@ test "a sketch comes out from under the bar when its button is near the top of t
   expect is_still_at(tab, "Try a stranger", 130.0)
   tab.click(each("Try a stranger", "Test my sketch"))
   expect_sketch_in_sight(tab, 720)
+}
+
+test "with a mouse, a clipping's sketch is in sight for the whole glance" {
+  set_time_limit(240s)
+  (width, height) = each((390, 780), (340, 560), (667, 340), (1280, 800))
+  tab = open_mouse_window(width, height)
+  file_job(tab, [])
+  expect not tab.overflows_horizontally(css("html"))
+  line_up(tab, "Senator Paperclip")
+  expect_sketch_in_sight(tab, height)
 }
 
 const starters: List<Text> = [

@@ -1,12 +1,25 @@
 // What she sees when a change of crowd or subject ends a job or a critique.
 import test_tabs { BrowserTab, css }
-import ./job_steps { job_message, take_job }
+import ./job_steps { file_job, job_message, take_job }
 import ./screen_steps {
-  bottom_of, draw_layout, is_in_sight, is_still_at, layout_count, open_window, scroll_bottom_to,
-  scroll_top_to, top_of,
+  bottom_of, draw_layout, is_in_sight, is_still_at, layout_count, open_still_window, open_window,
+  scroll_bottom_to, scroll_top_to, top_of,
 }
 
 with test_tabs
+
+test "on a phone, she sees why the bar has ended a job or a critique" {
+  set_time_limit(120s)
+  tab = open_still_window(340, 560)
+  for _ in 0..2 { file_job(tab, []) }
+  if each(false, true) { take_job(tab) }
+  expect not tab.overflows_horizontally(css("html"))
+  tab.focus(css("#job button.primary"))
+  expect tab.bounding_box(css("#job-message")).y < 0.0
+  tab.type("Compare with", "the campaign team")
+  expect tab.bounding_box(css("aside")).height < tab.bounding_box(css("#job-message")).y < 200.0
+  expect tab.is_focused("Compare with")
+}
 
 test "near the foot of a job, she sees that the bar has dropped it" {
   set_time_limit(120s)

@@ -1,13 +1,16 @@
-import test_tabs { css, open_tab, wait }
+// Chapter 8's rounds, scores and words. Where the sketch is on the screen is in glance.tests, and
+// the rounds that start from a clipping are in clipping_rounds.tests.
+import test_tabs { BrowserTab, css, open_tab, wait }
 import ../caricature { exaggerate, with_stock_nose }
 import ../cast { Scene, faces_of }
 import ../crowd { average_of, rank }
 import ../face { Face }
 import ../model
 import ../reading { doodle_seat, easel, first_crowd, people_in, shows }
+import ./job_steps { file_job }
 import ./lineup_steps {
-  choose_face, choose_next_to, count_named, lineup_message, no_scores, number_of, numbers_of,
-  scoreboard, unhurried,
+  choose_face, choose_next_to, count_named, line_up, line_up_button, lineup_message, no_scores,
+  number_of, numbers_of, scoreboard, unhurried,
 }
 
 with test_tabs
@@ -146,4 +149,50 @@ test "changing the crowd in mid-round drops the round, and the next is from the 
   wait(2s)
   expect people_in(:lookalikes).sum(person => numbers_of(tab, person.face).size) == 6
   expect numbers_of(tab, easel()).size == 1
+}
+
+test "chapter 8 doesn't promise six from the crowd when the sitter is from another" {
+  set_time_limit(120s)
+  tab = open_tab("/")
+  file_job(tab, [])
+  tab.type("Compare with", "the campaign team")
+  line_up(tab, "Senator Paperclip")
+  wait(2s)
+  expect not tab.has_text(css("#lineup"), "six people from the campaign team")
+  expect not tab.has_text(css("#lineup"), "Senator")
+    and not tab.has_text(css("#lineup"), "Assembly")
+  choose_face(tab, first_crowd()[0])
+  expect lineup_message(tab) == "Yes, it's Senator Paperclip. That was your clipping."
+  expect tab.texts(css(".wall .placard")).sorted() == [
+    "Delegate Blotter", "Delegate Clipboard", "Delegate Pastel", "Delegate Scribble",
+    "Delegate Thumbtack", "Senator Paperclip",
+  ]
+}
+
+// How many the chapter says are from this crowd: the last number before the crowd is named.
+fn promised_from(tab: BrowserTab, scene: Scene) -> Int {
+  (before, after) = tab.texts(css("#lineup > p"))[0].cut_text("from {scene.label}")
+  expect after is not none
+  numbers: List<Text> = ["none", "one", "two", "three", "four", "five", "six"]
+  counts = before.words().list().filter_map(word => numbers.find(word))
+  counts.last() else panic("the chapter gives no number")
+}
+
+test "chapter 8's words are true of every kind of round, and the same for each until she picks" {
+  set_time_limit(120s)
+  scene = Scene.all[each(0..4)]
+  tab = open_tab("/")
+  file_job(tab, [])
+  tab.type("Compare with", scene.label)
+  var wordings = Set<List<Text>>()
+  for button in [line_up_button("Senator Paperclip"), "Test my sketch", "Try a stranger"] {
+    tab.click(button)
+    wait(2s)
+    wordings.add(tab.texts(css("#lineup")))
+    promised = promised_from(tab, scene)
+    tab.click("No. 1")
+    expect count_named(tab, people_in(scene)) >= promised
+  }
+
+  expect wordings.size == 1
 }

@@ -1,9 +1,13 @@
 // What she sees, and where the focus is, when the clock ends a job.
-import test_tabs { BrowserTab, css, wait }
-import ./job_steps { job_message, marks, pick_feature, sitter, slider, take_job }
-import ./lineup_steps { line_up_button }
+import test_tabs { BrowserTab, css, role, wait }
+import ../reading { first_crowd }
+import ./job_steps {
+  draw, file_job, good_likeness, job_message, marks, pick_feature, sitter, slider, take_job,
+}
+import ./lineup_steps { choose_face, line_up, line_up_button, lineup_message }
 import ./screen_steps {
-  draw_layout, is_in_sight, is_still_at, layout_count, open_window, scroll, scroll_top_to, top_of,
+  draw_layout, is_in_sight, is_still_at, layout_count, open_mouse_window, open_still_window,
+  open_window, scroll, scroll_top_to, top_of,
 }
 
 with test_tabs
@@ -11,6 +15,48 @@ with test_tabs
 fn wait_for_zero(tab: BrowserTab) {
   wait(61s)
   expect tab.count(css(".critique")) == 1
+}
+
+test "at zero she's shown the verdict, if she's at the job" {
+  set_time_limit(120s)
+  (width, height) = each((340, 560), (1280, 800))
+  tab = open_still_window(width, height)
+  take_job(tab)
+  draw(tab, good_likeness)
+  wait(60s)
+  expect tab.is_focused(css("#job-message"))
+  expect tab.bounding_box(css("aside")).height < tab.bounding_box(css("#job-message")).y < 200.0
+}
+
+test "at zero the focus and the page stay where they are, if she's elsewhere" {
+  set_time_limit(240s)
+  (width, height) = each((390, 780), (1280, 1300))
+  place = each("The top three", "Draw someone else")
+  tab = open_still_window(width, height)
+  take_job(tab)
+  draw(tab, good_likeness)
+  tab.focus(place)
+  before = tab.bounding_box(place).y
+  wait(61s)
+  expect tab.is_visible("1 of 1 ran.") and tab.is_focused(place)
+
+  // A page scrolls by whole pixels.
+  expect (tab.bounding_box(place).y - before).abs() < 1.0
+}
+
+test "at zero the page stays where it is, if she has scrolled away and left the focus behind" {
+  set_time_limit(240s)
+  place = each(css("#lineup h2"), css("#closing h2"))
+  tab = open_still_window(390, 780)
+  take_job(tab)
+  draw(tab, good_likeness)
+  tab.scroll_by(slider(:forehead), 0.0, tab.bounding_box(place).y - 300.0)
+  wait(1s)
+  before = tab.bounding_box(place).y
+  expect tab.is_focused(slider(:forehead)) and 0.0 < before < 780.0
+  wait(60s)
+  expect tab.is_visible("1 of 1 ran.") and not tab.is_focused(css("#job-message"))
+  expect (tab.bounding_box(place).y - before).abs() < 1.0
 }
 
 test "the clipping's button that she tapped keeps the focus and its height" {
@@ -150,6 +196,26 @@ test "if she stays at the lineup, so do the focus and the scroll" {
   before = top_of(tab, css("#lineup-message"))
   wait_for_zero(tab)
   expect tab.is_focused(css("#lineup-message")) and top_of(tab, css("#lineup-message")) == before
+}
+
+test "an open job runs on, and is filed at zero without disturbing the round" {
+  set_time_limit(240s)
+  (width, height) = each((390, 780), (1280, 1600))
+  tab = open_mouse_window(width, height)
+  file_job(tab, good_likeness)
+  take_job(tab)
+  wait(10s)
+  line_up(tab, "Senator Paperclip")
+  before = tab.bounding_box(css("#lineup-message")).y
+  wait(49s)
+  expect tab.texts(role(:timer)) == ["1 second left"] and tab.is_visible("1 of 1 ran.")
+  wait(1s)
+  expect tab.is_visible("1 of 2 ran.")
+  wait(1s)
+  expect tab.is_focused(css("#lineup-message"))
+  expect tab.bounding_box(css("#lineup-message")).y == before
+  choose_face(tab, first_crowd()[0])
+  expect lineup_message(tab) == "Yes, it's Senator Paperclip. That was your clipping."
 }
 
 type Gesture = drag | drag_and_hold | drag_within_notch | tap_track | tap_feature
