@@ -1,4 +1,5 @@
 // The two ways to exaggerate a face: by its own differences from an average, or with a stock nose.
+import ./crowd { Crowd, average_of, top_three }
 import ./face { Face, Feature, Measure }
 
 // How much of each difference from the average to add, in percent.
@@ -81,6 +82,11 @@ pub proof fn never_turns_back(
   spec before = exaggerate(face, center, less).of(feature)
   spec after = exaggerate(face, center, more).of(feature)
   claim if face.of(feature) >= center.of(feature) { after >= before } else { after <= before }
+}
+
+// The cartoonist's own quick drawing: the top three pushed boldly, and the rest left alone.
+pub fn exaggerate_top_three(face: Face, crowd: Crowd) -> Face {
+  exaggerate(face, average_of(crowd), bold, chosen: top_three(face, crowd))
 }
 
 const stock_nose_length: Measure = 720

@@ -1,7 +1,7 @@
 // Invents the crowds. Every feature of every face is a separate roll of the dice, so features never
 // come in the bundles that would make a type, and there's nothing here to copy a real face from.
 import random
-import ./crowd { Crowd, crowd_size, rank }
+import ./crowd { Crowd, crowd_size, rank, top_three }
 import ./face { Face, Feature, Person }
 
 pub type Seat = Int where 0 <= it < crowd_size
@@ -94,7 +94,7 @@ pub fn gather(seed: Int, scene: Scene, members: Cast, seat: Seat) -> Cast {
 
   if scene == :assembly { return members }
   face = members[seat].face
-  mimicked = if scene == :lookalikes { rank(face, faces_of(members))[..3].list() } else { [] }
+  mimicked = if scene == :lookalikes { top_three(face, faces_of(members)) } else { [] }
   var cast = invent(seed, scene, typical_face(scene, face, mimicked))
   cast[seat] = members[seat]
   cast

@@ -1,5 +1,6 @@
 // A crowd's average face, and how unusual a face is within it.
 import ./face { Face, Feature }
+import ./picks { most_picks }
 
 pub const crowd_size = 24
 
@@ -113,6 +114,13 @@ fn highest_first(scores: [Int]) -> List<Feature> {
   }
 
   Feature.all.sorted_by(feature => -scores[Int(feature)])
+}
+
+// The essay's central idea: the three features that are most unusual in this crowd, in order.
+pub fn top_three(face: Face, crowd: Crowd) -> List<Feature> {
+  claim result == rank(face, crowd)[..3]
+
+  rank(face, crowd)[..most_picks].list()
 }
 
 // Within half a standard deviation of the mean, nobody would remark on a feature.

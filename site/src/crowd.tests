@@ -28,6 +28,7 @@ test "the average rounds to the nearest tenth, on either side of zero" {
 test "a small difference that's rare outranks a large one that's common" {
   crowd = four()
   expect rank(crowd[0], crowd)[..3] == [Feature.eye_size, :chin_length, :hair_height]
+  expect top_three(crowd[0], crowd) == [Feature.eye_size, :chin_length, :hair_height]
   expect spread(crowd, :chin_length) == 100.0
   expect deviations(crowd[0], crowd, :chin_length) == 1.0
   expect deviations(crowd[0], crowd, :eye_size).to_fixed(3) == "-1.732"

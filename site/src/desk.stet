@@ -6,7 +6,7 @@ import ./draft { Notches }
 import ./face { Face, Feature }
 import ./guess { Guess }
 import ./newsroom { Newsroom, Upset }
-import ./picks { Picks, most_picks }
+import ./picks { Picks }
 import ./place
 import ./round { Round }
 import ./witness { Witness }
@@ -33,7 +33,7 @@ pub live faces = cast.faces_of(@people)
 pub live average = crowd.average_of(@faces)
 pub live witness = Witness(@faces)
 pub live ranking = crowd.rank(@subject.face, @faces)
-pub live top_three = @ranking[..most_picks].list()
+pub live top_three = crowd.top_three(@subject.face, @faces)
 
 // They're reversed so that a fourth pick replaces the weakest of the three.
 pub live strokes = @own_strokes else Picks.from(@top_three.reversed())

@@ -1,10 +1,10 @@
 // One sitter to draw, and what the cartoonist makes of the drawing.
+import ./caricature { exaggerate_top_three }
 import ./cast { Cast, Scene, Seat, faces_of }
-import ./crowd { Crowd, average_of }
+import ./crowd { Crowd, average_of, top_three }
 import ./draft { Draft }
 import ./face { Face, Feature, Person }
 import ./marking { Mark, Score }
-import ./round { Style }
 import ./witness { Witness }
 import ./words
 
@@ -43,7 +43,7 @@ pub fn Job.critique(self) -> Critique {
     scene: @scene,
     average: average_of(faces),
     drawing,
-    cartoonists_drawing: Style.three_features.sketch(sitter.face, faces),
+    cartoonists_drawing: exaggerate_top_three(sitter.face, faces),
     remarks: remarks_on(@draft, sitter.face, faces),
     score: marking.score(@draft, sitter.face, faces),
     named: @people[Witness(faces).suspects(drawing)[0].seat],
@@ -52,7 +52,7 @@ pub fn Job.critique(self) -> Critique {
 
 fn remarks_on(draft: Draft, sitter: Face, crowd: Crowd) -> List<Remark> {
   pushed = draft.picks.features.filter(feature => draft.notches(feature) != 0)
-  missed = marking.top_three(sitter, crowd).filter(feature => draft.notches(feature) == 0)
+  missed = top_three(sitter, crowd).filter(feature => draft.notches(feature) == 0)
   (pushed + missed).map(feature => Remark {
     feature,
     phrase: words.describe(sitter, crowd, feature),

@@ -1,9 +1,9 @@
 // How the cartoonist marks the stand-in's drawing of a sitter. It goes by the sliders, and not by
 // the ink, which a limit may have stopped.
-import ./crowd { Crowd, is_below_mean, is_ordinary, rank, unusualness }
+import ./crowd { Crowd, is_below_mean, is_ordinary, rank, top_three, unusualness }
 import ./draft { Draft, Notches }
 import ./face { Face, Feature }
-import ./picks { Picks, most_picks }
+import ./picks { Picks }
 
 pub type Score = Int where 0 <= it <= 100
 
@@ -29,10 +29,6 @@ pub fn mark(sitter: Face, crowd: Crowd, feature: Feature, notches: Notches) -> M
   if is_ordinary(sitter, crowd, feature) { return :stock }
   if (notches < 0) != is_below_mean(sitter, crowd, feature) { return :backward }
   if notches.abs() == 1 { :timid } else { :caught }
-}
-
-pub fn top_three(sitter: Face, crowd: Crowd) -> List<Feature> {
-  rank(sitter, crowd)[..most_picks].list()
 }
 
 // It's doubled, so that half a weight stays whole.

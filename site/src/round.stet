@@ -1,11 +1,10 @@
 // One round of the lineup game: a sketch, six people, and one chance to answer.
-import ./caricature { bold, exaggerate, with_stock_nose }
+import ./caricature { bold, exaggerate, exaggerate_top_three, with_stock_nose }
 import ./cast { Cast, Seat, faces_of }
-import ./crowd { Crowd, average_of, rank }
+import ./crowd { Crowd, average_of }
 import ./face { Face, Person }
 import ./job { Critique }
 import ./lineup { Lineup }
-import ./picks { most_picks }
 import ./witness { Witness }
 
 pub table Style  | label: Str          | confession: Str {
@@ -19,8 +18,7 @@ pub fn Style.sketch(self, face: Face, faces: Crowd) -> Face {
   match self {
     :caricature => exaggerate(face, average_of(faces), bold)
     :stock_nose => with_stock_nose(face, 200)
-    :three_features =>
-      exaggerate(face, average_of(faces), bold, chosen: rank(face, faces)[..most_picks])
+    :three_features => exaggerate_top_three(face, faces)
     :portrait => face
   }
 }

@@ -1,10 +1,9 @@
 import ../caricature
 import ../cast { Scene }
-import ../crowd { average_of, rank }
+import ../crowd { average_of, rank, top_three }
 import ../desk
 import ../drawing/portrait { Portrait }
 import ../face { feature_count }
-import ../picks { most_picks }
 import ../words
 import ./chapter { Chapter }
 import ./company { Company }
@@ -42,7 +41,7 @@ view SceneCard(scene: Scene) {
   >
     <b>"In {scene.label}"</b>
     <Portrait face={caricature.exaggerate(@face, average_of(@faces), caricature.bold)}/>
-    for place, feature in rank(@face, @faces)[..most_picks] key place {
+    for place, feature in top_three(@face, @faces) key place {
       <span class="phrase">"{place + 1}. {words.describe(@face, @faces, feature)}"</span>
     }
   </button>
