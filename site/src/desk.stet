@@ -1,10 +1,14 @@
-// What every chapter shares: who is being drawn, and whom they're compared with.
+// What every chapter shares: who is being drawn, whom they're compared with, and the reader's
+// guess, lineup game and jobs.
 import ./caricature { Amount }
 import ./cast { Scene, Seat }
 import ./crowd
 import ./draft { Notches }
 import ./face { Face, Feature }
+import ./game { Game }
 import ./guess { Guess }
+import ./job { Critique }
+import ./lineup { lineup_size }
 import ./newsroom { Newsroom, Upset }
 import ./picks { Picks }
 import ./place
@@ -16,12 +20,15 @@ import ./words
 pub const first_seed = 1
 pub const first_seat: Seat = 5
 
+// How long a round of the lineup shows its sketch.
+const glance = 1.5s
+
 pub var seed = first_seed
 pub var seat = first_seat
 pub var scene = Scene.assembly
 pub var guess = Guess()
 pub var newsroom = Newsroom()
-pub var round: Round? = none
+pub var game = Game()
 
 // Until the reader chooses what to exaggerate, it's the top three in whichever crowd is current.
 var own_strokes: Picks? = none
@@ -71,7 +78,7 @@ pub fn invent_crowd() {
 fn interrupt(upset: Upset) {
   place.keep_through_upset(@newsroom.stage)
   @newsroom.interrupt(upset)
-  @round = none
+  @game.interrupt()
 }
 
 // What the reader made of the last face says nothing about the next.
@@ -92,17 +99,41 @@ pub fn toggle_stroke(feature: Feature) {
   @own_strokes = chosen
 }
 
-pub fn start_round(next: Round) {
-  claim identical(@newsroom, old @newsroom)
-
-  @round = next
+pub fn line_up_subject() {
+  start_round(Round(@people, @seat, @quick_sketch, random_place()))
 }
 
-// Returns the round if this is its first answer.
-pub fn answer_round(place: Size) -> Round? {
+pub fn line_up_stranger() {
+  seats = @game.next_strangers(@people, @seat)
+  stranger = seats[Random.below(seats.size)]
+  start_round(Round.of_stranger(@people, stranger, @game.next_style(), random_place()))
+}
+
+pub fn line_up_clipping(clipping: Critique) {
+  start_round(Round.of_clipping(@people, clipping, random_place()))
+}
+
+fn random_place() -> Size { Random.below(lineup_size) }
+
+fn start_round(next: Round) {
   claim identical(@newsroom, old @newsroom)
 
-  if edit @round is some(current) and current.give_answer(place) { @round } else { none }
+  @game.start(next)
+  time_glance()
+}
+
+action time_glance() {
+  restart if running
+
+  await sleep(glance)
+  @game.end_glance()
+}
+
+// Returns false if no round was awaiting an answer.
+pub fn answer_round(place: Size) -> Bool {
+  claim identical(@newsroom, old @newsroom)
+
+  @game.answer(place)
 }
 
 pub fn take_job(is_timed: Bool) { @newsroom.take_job(@people, @scene, @seat, is_timed) }

@@ -3,7 +3,7 @@ import ../drawing/portrait { Portrait }
 import ../job { Critique }
 import ./critique_sheet { verdict }
 import ./download { download_sketch }
-import ./lineup_game
+import ./lineup_briefing
 
 pub view Clippings() {
   live filed = desk.newsroom.filed_count
@@ -27,6 +27,11 @@ pub view Clippings() {
 view Clipping(critique: Critique) {
   live name = critique.sitter.name
 
+  fn line_up() {
+    desk.line_up_clipping(critique)
+    lineup_briefing.go_to_sketch()
+  }
+
   <li>
     <Portrait face={critique.drawing} label="Your drawing of {@name}"/>
     <b class="name">{@name}</b>
@@ -35,10 +40,7 @@ view Clipping(critique: Critique) {
       "Score {critique.score}. " <b class.red={not critique.runs()}>{verdict(critique)}</b>
     </span>
     <div class="actions">
-      <button
-        aria-label="Line it up: your drawing of {@name}"
-        on.click={lineup_game.line_up_clipping(critique)}
-      >
+      <button aria-label="Line it up: your drawing of {@name}" on.click={line_up()}>
         "Line it up"
       </button>
       <button aria-label="Download {@name}" on.click={download_sketch(critique.drawing, @name)}>

@@ -1,11 +1,18 @@
 import ../desk
-import ../round { Outcome, Style }
+import ../round { Style }
 import ./chapter { Chapter }
-import ./lineup_game { LineupGame }
+import ./lineup_briefing { Briefing, focus_message }
+import ./lineup_wall { Wall }
 
 pub view LineupChapter() {
-  var outcomes: List<Outcome> = []
   var is_unhurried = false
+
+  // With no hurry, the glance isn't waited for, though its time still runs.
+  live is_glancing = desk.game.is_glancing and not @is_unhurried
+
+  fn answer(place: Size) {
+    if desk.answer_round(place) { focus_message() }
+  }
 
   <Chapter id="lineup" number={8} title="The lineup">
     <p>
@@ -15,12 +22,18 @@ pub view LineupChapter() {
       " whom I'll draw in four ways by turns."
     </p>
     <div class="plate stack">
-      // The game forgets its last stranger when the crowd goes.
-      <LineupGame
-        key="{desk.seed} {desk.seat} {desk.scene.name}"
-        style={Style.all[@outcomes.size % Style.all.size]}
+      // Neither has any state. The keys draw them afresh for a new crowd or subject, so that the
+      // browser's scroll doesn't follow a lineup that has been cleared.
+      <Briefing
+        key={desk.game.interruption_count}
+        is_glancing={@is_glancing}
         is_unhurried={@is_unhurried}
-        on.finish={value.add_to_scores(edit @outcomes)}
+      />
+      <Wall
+        key={desk.game.interruption_count}
+        round={desk.game.round}
+        is_glancing={@is_glancing}
+        on.choose={answer(value)}
       />
       <label class="centered">
         <input type="checkbox" checked={edit @is_unhurried}/>"No hurry: leave the sketch face up"
@@ -28,7 +41,7 @@ pub view LineupChapter() {
       <h3>"Strangers you've recognized"</h3>
       <dl class="scores">
         for style in Style.all {
-          tries = @outcomes.filter(outcome => outcome.style == style)
+          tries = desk.game.outcomes.filter(outcome => outcome.style == style)
           <div>
             <dt>{style.label}</dt>
             <dd>
