@@ -4,7 +4,9 @@ import ./face { Face, Feature, Measure }
 
 // How much of each difference from the average to add, in percent.
 pub type Amount = Int where -200 <= it <= 200
-pub type Push = Int where 0 <= it <= 200
+
+// An amount that only exaggerates. The stock nose is turned up on the same scale.
+pub type Strength = Int where 0 <= it <= 200
 
 pub const opposite: Amount = -200
 pub const average: Amount = -100
@@ -60,11 +62,11 @@ pub proof fn passes_through_the_average(face: Face, center: Face, feature: Featu
 pub proof fn never_misleads(
   face: Face,
   center: Face,
-  push: Push,
+  strength: Strength,
   chosen: [Feature],
   feature: Feature,
 ) {
-  spec drawn = exaggerate(face, center, push, chosen).of(feature)
+  spec drawn = exaggerate(face, center, strength, chosen).of(feature)
   claim if face.of(feature) >= center.of(feature) { drawn >= face.of(feature) }
   claim if face.of(feature) <= center.of(feature) { drawn <= face.of(feature) }
 }
@@ -92,23 +94,25 @@ pub fn exaggerate_top_three(face: Face, crowd: Crowd) -> Face {
 const stock_nose_length: Measure = 720
 const stock_nose_width: Measure = 660
 
-// At the full push, everyone has the same nose.
-pub fn with_stock_nose(face: Face, push: Push) -> Face {
+// At full strength, everyone has the same nose.
+pub fn with_stock_nose(face: Face, strength: Strength) -> Face {
   claim every feature: Feature {
     feature is :nose_length | :nose_width or result.of(feature) == face.of(feature)
   }
 
-  claim if push == 0 {
+  claim if strength == 0 {
     every feature: Feature { result.of(feature) == face.of(feature) }
   }
 
-  claim if push == 200 { result.of(:nose_length) == stock_nose_length }
-  claim if push == 200 { result.of(:nose_width) == stock_nose_width }
+  claim if strength == 200 { result.of(:nose_length) == stock_nose_length }
+  claim if strength == 200 { result.of(:nose_width) == stock_nose_width }
 
   var drawn = face
-  drawn.set(:nose_length, toward(face.of(:nose_length), stock_nose_length, push))
-  drawn.set(:nose_width, toward(face.of(:nose_width), stock_nose_width, push))
+  drawn.set(:nose_length, toward(face.of(:nose_length), stock_nose_length, strength))
+  drawn.set(:nose_width, toward(face.of(:nose_width), stock_nose_width, strength))
   drawn
 }
 
-fn toward(from: Measure, to: Measure, push: Push) -> Int { from + (to - from) * push / 200 }
+fn toward(from: Measure, to: Measure, strength: Strength) -> Int {
+  from + (to - from) * strength / 200
+}

@@ -7,8 +7,9 @@ import ./face { Face, Feature, Person }
 pub type Seat = Int where 0 <= it < crowd_size
 pub type Cast = List<Person> where it.size == crowd_size
 
-pub table Scene    | label: Str              | title: Str   | description: Str {
-  assembly         | "the Assembly"          | "Member"     | "A bit of everything."
+// A crowd shares one title, except that the Assembly's members each have one of `assembly_titles`.
+pub table Scene    | label: Str              | title: Str?  | description: Str {
+  assembly         | "the Assembly"          | none         | "A bit of everything."
   campaign_team    | "the campaign team"     | "Delegate"   | "All grins and hairspray."
   budget_committee | "the budget committee"  | "Auditor"    | "Nobody here has smiled since spring."
   lookalikes       | "the lookalike contest" | "Contestant" | "They've all copied your subject's top three."
@@ -32,7 +33,7 @@ claim every scene: Scene {
   }
 }
 
-const titles: List<Text> = ["Mayor", "Senator", "Judge", "Minister", "Governor", "Speaker"]
+const assembly_titles: List<Text> = ["Mayor", "Senator", "Judge", "Minister", "Governor", "Speaker"]
 
 // They're named for things on a drawing desk, so that no name suggests a person or a people.
 const surnames: List<Text> = [
@@ -134,12 +135,7 @@ fn invent(seed: Int, scene: Scene, typical: Face) -> Cast {
 
   var dice = random.stream(seed, 1 + Int(scene))
   List.filled_by(crowd_size, seat => {
-    title = if scene == :assembly {
-      dice.choice(titles) else panic("there are titles")
-    } else {
-      scene.title
-    }
-
+    title = scene.title else dice.choice(assembly_titles) else panic("there are titles")
     Person { name: "{title} {names[seat]}", face: invent_face(edit dice, typical) }
   })
 }

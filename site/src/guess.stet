@@ -3,13 +3,13 @@ import ./face { Feature }
 import ./picks { Picks }
 
 // How many of the reader's picks were in the top three, and the crowd that they were marked in.
-pub data Mark { found: Int, scene: Scene }
+pub data GuessMark { found: Int, scene: Scene }
 
 // The reader's one guess at a subject's top three. Nothing changes it once the answer is revealed.
 pub type Guess {
   pub readonly picks: Picks,
   pub readonly is_revealed: Bool,
-  pub readonly mark: Mark?,
+  pub readonly mark: GuessMark?,
 }
   claim (@mark is not none) == (@is_revealed and not @picks.features.is_empty())
 
@@ -32,7 +32,7 @@ pub fn Guess.reveal_in(edit self, scene: Scene, top_three: [Feature]) {
   if @is_revealed { return }
   @is_revealed = true
   if @picks.features.is_empty() { return }
-  @mark = Mark { found: @picks.features.count(pick => top_three.has(pick)), scene }
+  @mark = GuessMark { found: @picks.features.count(pick => top_three.has(pick)), scene }
 }
 
 test "a guess is marked once, and takes no picks afterward" {
@@ -41,6 +41,6 @@ test "a guess is marked once, and takes no picks afterward" {
   guess.reveal_in(:campaign_team, [:eye_gap, :smile, :ear_size])
   guess.toggle(:ear_size)
   guess.reveal_in(:assembly, [:forehead, :smile, :ear_size])
-  expect guess.mark == Mark { found: 1, scene: :campaign_team }
+  expect guess.mark == GuessMark { found: 1, scene: :campaign_team }
   expect guess.picks.features == [Feature.smile, :forehead]
 }

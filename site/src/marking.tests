@@ -3,14 +3,14 @@ import ./helpers { draft_of, face_with }
 import ./model
 import ./reading { faces_in, first_crowd }
 
-type Place = Int where 0 <= it < 16
+type Rank = Int where 0 <= it < 16
 
 // The features are chosen by their places in the ranking, so that the top three often come up.
 test "marks and scores agree with the plain model" (
   seed: Int,
   scene: Scene,
   seat: Seat,
-  moves: List<(Place, Notches)>,
+  moves: List<(Rank, Notches)>,
 ) {
   faces = faces_in(scene, seed: seed)
   sitter = faces[seat]

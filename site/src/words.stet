@@ -33,11 +33,17 @@ pub fn listed(phrases: [Text]) -> Text {
   if phrases.size == 1 { last } else { "{phrases[..phrases.size - 1].join(", ")} and {last}" }
 }
 
-// A difference in tenths of a millimeter, with its sign.
-pub fn difference(tenths: Int) -> Text {
-  sign = if tenths > 0 { "+" } else if tenths < 0 { "−" } else { "" }
-  "{sign}{tenths.abs() / 10}.{tenths.abs() % 10} mm"
+fn sign(number: Int) -> Text {
+  if number > 0 { "+" } else if number < 0 { "−" } else { "" }
 }
 
+pub fn signed(number: Int) -> Text { "{sign(number)}{number.abs()}" }
+
+// A difference in tenths of a millimeter, with its sign.
+pub fn difference(tenths: Int) -> Text {
+  "{sign(tenths)}{tenths.abs() / 10}.{tenths.abs() % 10} mm"
+}
+
+expect [signed(-4), signed(0), signed(150)] == ["−4", "0", "+150"]
 expect [difference(-5), difference(0), difference(123)] == ["−0.5 mm", "0.0 mm", "+12.3 mm"]
 expect [listed([]), listed(["a"]), listed(["a", "b", "c"])] == ["nothing", "a", "a, b and c"]

@@ -1,5 +1,5 @@
 import ../desk
-import ../drawing/portrait { Calipers, Portrait, Tracing }
+import ../drawing/portrait { Calipers, Portrait }
 import ../face { Feature }
 import ../picks { most_picks }
 import ../words

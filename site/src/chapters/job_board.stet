@@ -61,7 +61,7 @@ view Slider(feature: Feature, notches: Notches, is_stopped: Bool, on.push: Notch
   (below, above) = words.extremes(feature)
 
   <div id="push-{feature.name}" class="push">
-    <b>"{feature.label} " <span class="red">{signed(notches)}</span></b>
+    <b>"{feature.label} " <span class="red">{words.signed(notches)}</span></b>
     <small class="limit" role="status">
       if is_stopped { "Can't be drawn any further." }
     </small>
@@ -72,7 +72,7 @@ view Slider(feature: Feature, notches: Notches, is_stopped: Bool, on.push: Notch
         if notches == 0 {
           "0"
         } else {
-          "{signed(notches)}, toward {if notches < 0 { below } else { above }}"
+          "{words.signed(notches)}, toward {if notches < 0 { below } else { above }}"
         }
       }
       min={-most_notches}
@@ -88,8 +88,4 @@ view Slider(feature: Feature, notches: Notches, is_stopped: Bool, on.push: Notch
     <small class="extreme">{below}</small>
     <small class="extreme">{above}</small>
   </div>
-}
-
-fn signed(notches: Notches) -> Text {
-  if notches > 0 { "+{notches}" } else if notches < 0 { "−{-notches}" } else { "0" }
 }

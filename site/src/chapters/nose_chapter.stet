@@ -1,4 +1,4 @@
-import ../caricature { Push }
+import ../caricature { Strength }
 import ../crowd { crowd_size }
 import ../desk
 import ../drawing/portrait { Portrait }
@@ -7,7 +7,7 @@ import ../witness { Suspect }
 import ./chapter { Chapter }
 
 pub view NoseChapter() {
-  var push: Push = 130
+  var strength: Strength = 130
 
   <Chapter id="nose" number={5} title="Why not just a big nose?">
     <p>
@@ -19,18 +19,18 @@ pub view NoseChapter() {
     <div class="plate">
       <label class="slider">
         "How hard to push"
-        <input type="range" min="0" max="200" value={edit @push}/>
+        <input type="range" min="0" max="200" value={edit @strength}/>
       </label>
       <div class="trials">
         <Trial
           id="own-differences"
           title="Their own differences"
-          drawings={desk.faces.map(face => caricature.exaggerate(face, desk.average, @push))}
+          drawings={desk.faces.map(face => caricature.exaggerate(face, desk.average, @strength))}
         />
         <Trial
           id="stock-nose"
           title="A stock big nose"
-          drawings={desk.faces.map(face => caricature.with_stock_nose(face, @push))}
+          drawings={desk.faces.map(face => caricature.with_stock_nose(face, @strength))}
         />
       </div>
     </div>

@@ -1,6 +1,6 @@
 import ../caricature { Amount }
 import ../desk
-import ../drawing/portrait { Portrait, Tracing }
+import ../drawing/portrait { Portrait }
 import ../face { Feature, feature_count }
 import ../words
 import ./chapter { Chapter }
@@ -8,9 +8,9 @@ import ./face_map { FaceMap }
 import ./measurements { Measurements }
 
 table Stop   | label: Str   | amount: Amount {
-  opposite   | "Opposite"   | -200
-  average    | "Average"    | -100
-  portrait   | "Portrait"   | 0
+  opposite   | "Opposite"   | caricature.opposite
+  average    | "Average"    | caricature.average
+  portrait   | "Portrait"   | caricature.portrait
   caricature | "Caricature" | 100
   grotesque  | "Too far"    | 200
 }
@@ -80,7 +80,7 @@ pub view StretchChapter() {
 
 view Dial() {
   <label class="slider">
-    <span>"Exaggeration " <output class="red">{percentage(@amount)}</output></span>
+    <span>"Exaggeration " <output class="red">"{words.signed(@amount)}%"</output></span>
     <input
       type="range"
       aria-label="Exaggeration"
@@ -103,10 +103,6 @@ view Dial() {
       </button>
     }
   </div>
-}
-
-fn percentage(percent: Int) -> Text {
-  if percent > 0 { "+{percent}%" } else if percent < 0 { "−{-percent}%" } else { "0%" }
 }
 
 fn commentary() -> Text {
