@@ -5,6 +5,7 @@ import ./cast { Cast }
 import ./chapters/guess_steps { guess_features }
 import ./crowd { Crowd }
 import ./drawing/calipers
+import ./drawing/layer_order { LayerName }
 import ./drawing/sketch
 import ./model
 import ./reading { doodle_seat, faces_in, first_crowd, people_in, shows }
@@ -234,9 +235,11 @@ test "the Assembly's top feature is followed into the current crowd" {
   )
 }
 
-// A portrait's thirteenth layer has its eyes and brows, which are enough to tell faces apart.
+// A portrait's eyes and brows are enough to tell faces apart.
 fn eyes_in(tab: BrowserTab, place: Str) -> Text {
-  tab.attribute(css("{place} .portrait > path:nth-child(13)"), "d") else panic("there's no face")
+  number = Int(LayerName.eyes_and_brows) + 1
+  tab.attribute(css("{place} .portrait > path:nth-child({number})"), "d")
+    else panic("there's no face")
 }
 
 // The new seed is a secret of the page's, so this compares one chapter with another.

@@ -142,26 +142,43 @@ pub fn Anatomy.long_fringe(self) -> List<Point> {
 
 pub fn Anatomy.hair_x(self) -> F64 { @cheek_x + 5.0 + (@hair_end_y - temple_y) * 0.09 }
 
-// The outside of the hair, from behind the neck on the right, over the top, to the left.
-pub fn Anatomy.hair(self) -> List<Point> {
+// The right half of the hair's outside. It starts behind the neck, goes round the lowest `tip` and
+// the outer `corner`, up the `side`, and over the `dome` and its `slope` to the top.
+pub data HairEdge {
+  nape: Point,
+  tip: Point,
+  corner: Point,
+  side: Point,
+  dome: Point,
+  slope: Point,
+  crown: Point,
+}
+
+pub fn Anatomy.hair_edge(self) -> HairEdge {
   dome_y = @hair_top_y * 0.5
   puff = (@hairline_y - @hair_top_y) * 0.3 - 5.0
 
   // Short hair has no room to swell at the sides without making a corner.
   side_puff = puff * min(1.0, (@hair_end_y - dome_y) / 70.0)
-  symmetric([
+  HairEdge {
     // Any higher than the brows, and this would leave a hole in the hair above a low forehead.
-    at(@hair_x() * 0.45, @hair_end_y.clamp(@brow_y, @chin_y - 14.0)),
-    at(@hair_x() * 0.66, @hair_end_y + 12.0),
-    at(@hair_x() - 3.0, @hair_end_y + 4.0),
-    at(
+    nape: at(@hair_x() * 0.45, @hair_end_y.clamp(@brow_y, @chin_y - 14.0)),
+    tip: at(@hair_x() * 0.66, @hair_end_y + 12.0),
+    corner: at(@hair_x() - 3.0, @hair_end_y + 4.0),
+    side: at(
       (@hair_x() + @cheek_x + side_puff) / 2.0 + (@hair_end_y - dome_y) * 0.05,
       (@hair_end_y + dome_y) / 2.0,
     ),
-    at(@cheek_x + side_puff, dome_y),
-    at(@cheek_x * 0.62 + puff, @hair_top_y * 0.87),
-    at(0.0, @hair_top_y),
-  ])
+    dome: at(@cheek_x + side_puff, dome_y),
+    slope: at(@cheek_x * 0.62 + puff, @hair_top_y * 0.87),
+    crown: at(0.0, @hair_top_y),
+  }
+}
+
+// The outside of the hair, from behind the neck on the right, over the top, to the left.
+pub fn Anatomy.hair(self) -> List<Point> {
+  HairEdge { nape, tip, corner, side, dome, slope, crown } = @hair_edge()
+  symmetric([nape, tip, corner, side, dome, slope, crown])
 }
 
 // The hair's line with both ends carried up and in to the middle of the head, which hides them

@@ -1,6 +1,7 @@
 // Looks at what shows in a portrait once all its layers are painted, as a reader with a magnifying
 // glass might. Like the ruler, it has only the SVG paths to go by.
 import ../face { Face }
+import ./layer_order { LayerName, paths_of }
 import ./pen { Point, at }
 import ./ruler { Ink, distance, edges_in, winding }
 import ./sketch { Paint }
@@ -9,7 +10,7 @@ import ./sketch { Paint }
 data Coat { paint: Paint, edges: List<List<Point>> }
 
 fn coats_of(face: Face) -> List<Coat> {
-  sketch.layers(face).map(layer => Coat { paint: layer.paint, edges: edges_in(layer.path) })
+  paths_of(face).map((name, path) => Coat { paint: name.paint, edges: edges_in(path) })
 }
 
 // This is SVG's usual rule for a fill.
@@ -22,17 +23,11 @@ fn Coat.reaches_into(self, other: Coat) -> Bool {
 // Whether the whites, the lids and the pupils have nothing painted over them. It can't see a brow
 // that overlaps them, since the brows share their layer.
 pub fn are_eyes_whole(face: Face) -> Bool {
-  // The first arcs are the pupils. The whites are just under them, and the glints just over.
-  pupils = sketch.layers(face).find_where(layer => layer.path.has('A')) else panic("no pupils")
+  (first, last) = (Int(LayerName.eye_whites), Int(LayerName.glints))
   coats = coats_of(face)
-  (eyes, later) = (coats[pupils - 1..pupils + 2], coats[pupils + 2..])
+  (eyes, later) = (coats[first..last + 1], coats[last + 1..])
   later.all(coat => eyes.all(eye => not coat.reaches_into(eye) and not eye.reaches_into(coat)))
 }
-
-// The places of these parts' fills among the layers.
-const hair = 1
-const ears = 5
-const head = 7
 
 // Points at most 2 mm apart all round a fill, including the straight piece that closes it.
 fn Coat.border(self) -> List<Point> {
@@ -65,6 +60,7 @@ fn unlined(coats: [Coat], fill: Int) -> List<Point> {
 // Where the gray meets paper with no ink between, at its own edge or at a nearer part's.
 pub fn unlined_hair(face: Face) -> List<Point> {
   coats = coats_of(face)
+  hair = Int(LayerName.hair_fill)
   var points = unlined(coats, hair)
   for fill in hair + 1..coats.size {
     if coats[fill].paint != :paper { continue }
@@ -76,11 +72,11 @@ pub fn unlined_hair(face: Face) -> List<Point> {
   points
 }
 
-pub fn unlined_ears(face: Face) -> List<Point> { unlined(coats_of(face), ears) }
+pub fn unlined_ears(face: Face) -> List<Point> { unlined(coats_of(face), Int(LayerName.ear_fills)) }
 
 // The ends of the ears' lines that stop short of the head.
 pub fn loose_ear_ends(face: Face) -> List<Point> {
-  fill = coats_of(face)[head]
+  fill = coats_of(face)[Int(LayerName.head_fill)]
   ends = Ink(face).ears.flat_map(ear => [ear.spine[0], ear.spine[ear.spine.size - 1]].list())
   ends.filter(end => not fill.covers(end))
 }

@@ -2,8 +2,8 @@
 // Anatomy, whose mistakes it's there to catch.
 import math { pi }
 import ../face { Face, Feature }
+import ./layer_order { paths_of }
 import ./pen { Point, at }
-import ./sketch
 
 fn commands_in(part: Str) -> List<Text> {
   part.replace("Z", "").replace("L", "C").replace("A", "C").split('C').list().map(it => Text(it))
@@ -80,8 +80,12 @@ pub fn winding(edge: [Point], point: Point) -> Int {
 
 // Whether all of the lips' ink is on the paper that fills the head.
 pub fn is_mouth_on_head(face: Face) -> Bool {
-  [head, lines] = sketch.layers(face)[7..9] else panic("the layers have changed")
-  (edge, lips) = (edges_in(head.path)[0], edges_in(lines.path)[3])
+  paths = paths_of(face)
+  [edge] = edges_in(paths[:head_fill]) else panic("the head is one shape")
+  [_outline, _short_fringe, _long_fringe, lips, ..] = edges_in(paths[:head_lines]) else {
+    panic("the head's lines have changed")
+  }
+
   lips.all(point => winding(edge, point) != 0)
 }
 
@@ -90,15 +94,15 @@ pub fn distance(a: Point, b: Point) -> F64 { (a.x - b.x).hypot(a.y - b.y) }
 // A brush stroke goes out along one edge and back along the other. `spine` runs between them.
 pub data Stroke { spine: List<Point>, weight: F64 }
 
-fn strokes_in(path: Str) -> List<Stroke> {
-  lines_in(path).map(edge => {
-    pairs = List.filled_by(edge.size / 2, i => (edge[i], edge[edge.size - 1 - i]))
-    Stroke {
-      spine: pairs.map(((a, b)) => at((a.x + b.x) / 2.0, (a.y + b.y) / 2.0)),
-      weight: greatest(pairs.map(((a, b)) => distance(a, b))),
-    }
-  })
+fn stroke_within(edge: List<Point>) -> Stroke {
+  pairs = List.filled_by(edge.size / 2, i => (edge[i], edge[edge.size - 1 - i]))
+  Stroke {
+    spine: pairs.map(((a, b)) => at((a.x + b.x) / 2.0, (a.y + b.y) / 2.0)),
+    weight: greatest(pairs.map(((a, b)) => distance(a, b))),
+  }
 }
+
+fn strokes_in(path: Str) -> List<Stroke> { lines_in(path).map(stroke_within) }
 
 fn greatest(lengths: [F64]) -> F64 { lengths.max() else panic("there's nothing to measure") }
 
@@ -130,21 +134,30 @@ pub data Ink {
 }
 
 pub fn Ink.new(face: Face) -> Ink {
-  paths = sketch.layers(face).filter(layer => layer.paint == :ink).map(layer => layer.path)
-  inked = paths.map(path => strokes_in(path))
-  [_jacket, hair, _neck, ears, head, nose, eyes] = inked else panic("the layers have changed")
-  pupil = lines_in(paths[6])[6]
+  paths = paths_of(face)
+  [hair, ..] = strokes_in(paths[:hair_lines]) else panic("the hair has no line")
+  [right_ear, left_ear, ..] = strokes_in(paths[:ear_lines]) else panic("an ear has no line")
+  [nose] = strokes_in(paths[:nose_line]) else panic("the nose is one line")
+  [outline, short_fringe, long_fringe, lips, ..] = strokes_in(paths[:head_lines]) else {
+    panic("the head's lines have changed")
+  }
+
+  eye_lines = lines_in(paths[:eyes_and_brows])
+  [upper_lids, lower_lids, brows, [pupil, _]] = eye_lines.chunks(2).list() else {
+    panic("the eyes' pairs of lines have changed")
+  }
+
   Ink {
-    hair: hair[0],
-    ears: ears[..2].list(),
-    outline: head[0],
-    fringes: head[1..3].list(),
-    lips: head[3],
-    upper_lids: eyes[..2].list(),
-    lower_lids: eyes[2..4].list(),
-    brows: eyes[4..6].list(),
+    hair,
+    ears: [right_ear, left_ear],
+    outline,
+    fringes: [short_fringe, long_fringe],
+    lips,
+    upper_lids: upper_lids.map(stroke_within),
+    lower_lids: lower_lids.map(stroke_within),
+    brows: brows.map(stroke_within),
     pupil_width: distance(pupil[0], pupil[1]),
-    nose: nose[0],
+    nose,
   }
 }
 

@@ -1,5 +1,5 @@
 // Inks a face, as a few paths that are painted from back to front.
-import ./anatomy { Anatomy }
+import ./anatomy { Anatomy, HairEdge }
 import ../face { Face }
 import ./pen { Point, at, brush, line, mirrored, oval, shape }
 
@@ -28,14 +28,18 @@ fn brush_pair(points: [Point], width: F64) -> Text {
 }
 
 fn hair(parts: Anatomy) -> List<Layer> {
-  (edge, border) = (parts.hair(), parts.tucked_hair())
+  (edge, border) = (parts.hair_edge(), parts.tucked_hair())
+
+  // The outside of the hair above each fringe, from left to right. They meet over the parting.
+  over_short_fringe = mirrored([edge.side, edge.dome, edge.slope])
+  over_long_fringe = mirrored([edge.slope]) + [edge.crown, edge.slope, edge.dome]
 
   // Short hair has tight corners, but long hair owes its round tips to a line that swings wide.
   is_taut = parts.hair_end_y < 0.0
   var strokes = [brush(border, 3.6, is_taut: is_taut)].list()
   for depth in [0.32, 0.64] {
-    strokes.push(brush(strand(parts.long_fringe(), edge[4..8].reversed(), depth), 1.4))
-    strokes.push(brush(strand(parts.short_fringe(), edge[7..10].reversed(), depth), 1.2))
+    strokes.push(brush(strand(parts.long_fringe(), over_long_fringe, depth), 1.4))
+    strokes.push(brush(strand(parts.short_fringe(), over_short_fringe, depth), 1.2))
     strokes.push(brush_pair(lock(edge, depth), 1.1))
   }
 
@@ -44,8 +48,8 @@ fn hair(parts: Anatomy) -> List<Layer> {
 
 // A line down the side of the hair, which curls in toward its tip. It mustn't double back in short
 // hair, where the twist would cut a hole in the line round the edge.
-fn lock(edge: [Point], depth: F64) -> List<Point> {
-  (tip, corner, side) = (edge[1], edge[2], edge[3])
+fn lock(edge: HairEdge, depth: F64) -> List<Point> {
+  HairEdge { tip, corner, side, .. } = edge
   inward = 0.66 + depth * 0.36
   [
     at(tip.x + depth * 10.0, tip.y - 4.0),
@@ -95,8 +99,9 @@ fn neck(parts: Anatomy) -> List<Layer> {
 }
 
 fn ears(parts: Anatomy) -> List<Layer> {
-  (rim, border) = (parts.ear(), parts.tucked_ear())
-  fold = strand(List.filled(3, at(rim[0].x + 2.0, 11.0)), rim[1..4], 0.58)
+  [root, top, side, lobe, _] = parts.ear() else panic("an ear has five points")
+  fold = strand(List.filled(3, at(root.x + 2.0, 11.0)), [top, side, lobe], 0.58)
+  border = parts.tucked_ear()
   fill = shape([border]) + shape([mirrored(border)])
   covered(fill, [brush_pair(border, 2.8), brush_pair(fold, 1.6)])
 }

@@ -119,7 +119,8 @@ test "every feature is inked to scale, whatever the others are" (dials: Dials) {
 test "the shortest hair doesn't stick up above the lowest crown" {
   smallest = face_with(Feature.all.map(feature => (feature, -9999)))
   hair = Ink(smallest).hair
-  expect hair.top() == hair.spine[7].y
+  crown = hair.spine[hair.spine.size / 2]
+  expect hair.top() == crown.y
   expect_to_scale(smallest)
 }
 
