@@ -100,33 +100,33 @@ pub fn toggle_stroke(feature: Feature) {
 }
 
 pub fn line_up_subject() {
-  start_round(Round(@people, @seat, @quick_sketch, random_place()))
+  play_round(Round(@people, @seat, @quick_sketch, random_place()))
 }
 
 pub fn line_up_stranger() {
   seats = @game.next_strangers(@people, @seat)
   stranger = seats[Random.below(seats.size)]
-  start_round(Round.of_stranger(@people, stranger, @game.next_style(), random_place()))
+  play_round(Round.of_stranger(@people, stranger, @game.next_style(), random_place()))
 }
 
 pub fn line_up_clipping(clipping: Critique) {
-  start_round(Round.of_clipping(@people, clipping, random_place()))
+  play_round(Round.of_clipping(@people, clipping, random_place()))
 }
 
 fn random_place() -> Size { Random.below(lineup_size) }
+
+action play_round(next: Round) {
+  restart if running
+
+  start_round(next)
+  await sleep(glance)
+  @game.end_glance()
+}
 
 fn start_round(next: Round) {
   claim identical(@newsroom, old @newsroom)
 
   @game.start(next)
-  time_glance()
-}
-
-action time_glance() {
-  restart if running
-
-  await sleep(glance)
-  @game.end_glance()
 }
 
 // Returns false if no round was awaiting an answer.
